@@ -1,0 +1,47 @@
+// An alert's relay hops, and the rule for which of them to trust.
+import time
+
+// Mail dates have four-digit years.
+pub type Stamp = Moment where time.min_millis * 1000 <= it.micros() <= time.max_millis * 1000
+
+// No two stamps are further apart than this, and a Moment has room for a stamp plus or minus it.
+const ten_thousand_years = 3_652_425 * 24h
+
+// How far a trusted clock may be from the true time.
+pub type Tolerance = Duration
+  where 0s <= it <= ten_thousand_years, "must be from 0s to 10,000 years"
+
+// A relay, and the time by its own clock when it received the alert.
+pub data Hop { host: Text, stamp: Stamp }
+
+// `route` is in the order that the alert traveled. The hop before counts even if it's discarded.
+pub fn is_discarded(route: [Hop], at: Size, tolerance: Tolerance) -> Bool {
+  require at < route.size
+  claim result
+    == (at > 0 and route[at].stamp.micros() + tolerance.micros() < route[at - 1].stamp.micros())
+
+  at > 0 and route[at - 1].stamp - route[at].stamp > tolerance
+}
+
+// Returns the hops that aren't discarded, in order.
+pub fn trusted(route: [Hop], tolerance: Tolerance) -> List<Hop> {
+  claim result == trusted_among_first(route, route.size, tolerance)
+
+  var kept = List<Hop>()
+  for at, hop in route {
+    invariant kept == trusted_among_first(route, at, tolerance)
+
+    if not is_discarded(route, at, tolerance) { kept.push(hop) }
+  }
+
+  kept
+}
+
+spec fn trusted_among_first(route: [Hop], count: Int, tolerance: Tolerance) -> [Hop] {
+  if count <= 0 or count > route.size { return [] }
+  earlier = trusted_among_first(route, count - 1, tolerance)
+  hop = route[count - 1]
+  runs_backward =
+    count > 1 and route[count - 2].stamp.micros() - hop.stamp.micros() > tolerance.micros()
+  if runs_backward { earlier } else { earlier + [hop] }
+}
