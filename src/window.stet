@@ -1,0 +1,59 @@
+// Works out when an alert could have been sent, from its Date and its trusted hops.
+import ./hops { Hop, Stamp, Tolerance }
+
+// Both ends are included. An end is none if nothing limits the time on that side.
+pub type Window { pub readonly start: Moment?, pub readonly end: Moment? }
+  claim if @start is some(start) and @end is some(end) { start <= end }
+
+// Two readings that can't both be within the tolerance. The alert got `first` before it got
+// `second`, yet `second` is earlier by more than twice the tolerance.
+pub data Conflict { first: Stamp, second: Stamp }
+
+pub type Finding = window(Window) | conflict(Conflict)
+
+// Whether the alert could have been sent at `sent` and have reached its hops at `arrivals`: it only
+// travels forward in time, and every clock is within the tolerance. These are true times, in
+// microseconds.
+pub spec fn is_possible_journey(
+  date: Stamp?,
+  trusted: [Hop],
+  tolerance: Tolerance,
+  sent: Int,
+  arrivals: [Int],
+) -> Bool {
+  arrivals.size == trusted.size
+    and (if date is some(stamp) { is_accurate(stamp, sent, tolerance) } else { true })
+    and every at in 0..trusted.size {
+      is_accurate(trusted[at].stamp, arrivals[at], tolerance)
+        and sent <= arrivals[at]
+        and every earlier in 0..at { arrivals[earlier] <= arrivals[at] }
+    }
+}
+
+spec fn is_accurate(stamp: Stamp, true_time: Int, tolerance: Tolerance) -> Bool {
+  true_time - tolerance.micros() <= stamp.micros() <= true_time + tolerance.micros()
+}
+
+pub spec fn includes(finding: Finding, sent: Int) -> Bool {
+  :window(window) = finding else return false
+  (if window.start is some(start) { start.micros() <= sent } else { true })
+    and (if window.end is some(end) { sent <= end.micros() } else { true })
+}
+
+pub fn find(date: Stamp?, trusted: [Hop], tolerance: Tolerance) -> Finding {
+  var earliest = date, latest = date
+  for hop in trusted {
+    if latest is some(first) and hop.stamp + tolerance < first - tolerance {
+      return :conflict(Conflict { first, second: hop.stamp })
+    }
+
+    earliest = min(earliest else hop.stamp, hop.stamp)
+    latest = max(latest else hop.stamp, hop.stamp)
+  }
+
+  // A hop can take any time, so only the Date says how early the alert could have been sent.
+  :window(Window {
+    start: date.map(stamp => stamp - tolerance),
+    end: earliest.map(stamp => stamp + tolerance),
+  })
+}
