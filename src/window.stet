@@ -41,8 +41,33 @@ pub spec fn includes(finding: Finding, sent: Int) -> Bool {
 }
 
 pub fn find(date: Stamp?, trusted: [Hop], tolerance: Tolerance) -> Finding {
+  // No time at which the alert could have been sent is left out, or lost to a conflict.
+  claim every sent: Int, arrivals: [Int] {
+    if is_possible_journey(date, trusted, tolerance, sent, arrivals) { includes(result, sent) }
+  }
+
+  // The alert could have been sent at any time in the window, so none could be narrower.
+  claim every sent: Int {
+    if includes(result, sent) {
+      is_possible_journey(
+        date,
+        trusted,
+        tolerance,
+        sent,
+        soonest_arrivals(trusted, tolerance, sent),
+      )
+    }
+  }
+
   var earliest = date, latest = date
-  for hop in trusted {
+  for at, hop in trusted {
+    invariant is_earliest(earliest, date, trusted[..at])
+    invariant is_latest(latest, date, trusted[..at])
+    invariant every i in 0..at {
+      (if date is some(stamp) { can_precede(stamp, trusted[i].stamp, tolerance) } else { true })
+        and every j in 0..i { can_precede(trusted[j].stamp, trusted[i].stamp, tolerance) }
+    }
+
     if latest is some(first) and hop.stamp + tolerance < first - tolerance {
       return :conflict(Conflict { first, second: hop.stamp })
     }
@@ -56,4 +81,41 @@ pub fn find(date: Stamp?, trusted: [Hop], tolerance: Tolerance) -> Finding {
     start: date.map(stamp => stamp - tolerance),
     end: earliest.map(stamp => stamp + tolerance),
   })
+}
+
+// The journey on which the alert reaches each hop as soon as that hop's stamp allows.
+spec fn soonest_arrivals(trusted: [Hop], tolerance: Tolerance, sent: Int) -> [Int] {
+  claim result.size == trusted.size
+  claim every at in 0..trusted.size {
+    sent <= result[at]
+      and trusted[at].stamp.micros() - tolerance.micros() <= result[at]
+      and every earlier in 0..at { result[earlier] <= result[at] }
+  }
+
+  claim every at in 0..trusted.size {
+    result[at] == sent
+      or any i in 0..=at { result[at] == trusted[i].stamp.micros() - tolerance.micros() }
+  }
+
+  last = trusted.last() else return []
+  earlier = soonest_arrivals(trusted[..trusted.size - 1], tolerance, sent)
+  earlier + [max(earlier.last() else sent, last.stamp.micros() - tolerance.micros())]
+}
+
+spec fn can_precede(first: Stamp, second: Stamp, tolerance: Tolerance) -> Bool {
+  first.micros() - second.micros() <= 2 * tolerance.micros()
+}
+
+spec fn is_earliest(found: Stamp?, date: Stamp?, seen: [Hop]) -> Bool {
+  stamp = found else return date is none and seen.is_empty()
+  (found == date or any hop in seen { hop.stamp == stamp })
+    and stamp <= (date else stamp)
+    and every hop in seen { stamp <= hop.stamp }
+}
+
+spec fn is_latest(found: Stamp?, date: Stamp?, seen: [Hop]) -> Bool {
+  stamp = found else return date is none and seen.is_empty()
+  (found == date or any hop in seen { hop.stamp == stamp })
+    and stamp >= (date else stamp)
+    and every hop in seen { stamp >= hop.stamp }
 }
