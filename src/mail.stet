@@ -1,0 +1,65 @@
+// Reads an alert from a message's header. Whatever the bytes are, they make an alert.
+import zone
+import extra/mime
+import ./alert { Alert }
+import ./hops { Hop, Stamp }
+
+pub fn read_alert(message: [u8]) -> Alert {
+  headers = mime.Headers.parse(message)
+  var route = List<Hop>(), unstamped_hosts = List<Text>()
+
+  // Each relay puts its field on top, so the last one is the first hop.
+  for field in reverse headers.get_all("received") {
+    (host, found) = read_received(field)
+    if found is some(stamp) { route.push(Hop { host, stamp }) } else { unstamped_hosts.push(host) }
+  }
+
+  Alert {
+    subject: headers.get_text("subject") else "",
+    date: if headers.get("date") is some(value) { read_stamp(value) } else { none },
+    route,
+    unstamped_hosts,
+  }
+}
+
+// Reads a value such as "from a (comment) by b with ESMTP; Tue, 5 Jan 2027 03:12:00 +0000", and
+// returns the relay that wrote it, which may be empty, and its stamp.
+fn read_received(value: [u8]) -> (Text, Stamp?) {
+  bare = blank_comments(value)
+
+  // A parenthesis that's never closed hides the semicolon, but the time may still be readable.
+  semicolon = bare.find_last(';') else value.find_last(';') else return (receiving_host(bare), none)
+  (receiving_host(bare[..semicolon]), read_stamp(value[semicolon + 1..]))
+}
+
+// A time with no known zone could be off by many hours, so it isn't guessed at.
+fn read_stamp(value: [u8]) -> Stamp? {
+  parsed = try zone.parse_email_date(value.utf8_lossy())
+  Stamp.of(try parsed.moment())
+}
+
+fn receiving_host(clauses: [u8]) -> Text {
+  words = clauses.words().list()
+
+  // The sending host chooses the name after "from", and could call itself "by".
+  first = if words.first() is some(word) and word.equals_no_case_ascii("from") { 2 } else { 0 }
+  for at in first..words.size - 1 {
+    if words[at].equals_no_case_ascii("by") { return words[at + 1].utf8_lossy() }
+  }
+
+  ""
+}
+
+// Replaces every byte of a comment with a space. Comments nest, and may hold a semicolon or "by".
+fn blank_comments(value: [u8]) -> List<u8> {
+  var bare = copy value, depth = 0, is_escaped = false
+  for at, byte in value {
+    if byte == '(' and not is_escaped { depth += 1 }
+    if depth == 0 { continue }
+    bare[at] = ' '
+    if byte == ')' and not is_escaped { depth -= 1 }
+    is_escaped = byte == '\\' and not is_escaped
+  }
+
+  bare
+}

@@ -1,0 +1,68 @@
+import ./helpers { stamp_at }
+
+const one_minute_in = "Thu, 1 Jan 1970 00:01:00 +0000"
+
+const message = """
+  Received: from relay (relay [192.0.2.1])
+  \tby inbox (Postfix) with ESMTP id 4F2;
+  \tWed, 31 Dec 1969 16:00:30 -0800 (PST)
+  Received: by scanner; soon
+  RECEIVED: by relay; 1 Jan 1970 05:30:20 +0530
+  X-Received: by other; 1 Jan 1970 00:00:01 +0000
+  Date: Thu, 1 Jan 1970 00:00:10 GMT
+  Subject: =?utf-8?q?Caf=C3=A9?= is down
+
+  Received: by body; 1 Jan 1970 00:00:02 +0000
+  """
+
+test "hops are read from the bottom up, with their zones applied" {
+  expect read_alert(message.replace("\n", each("\n", "\r\n"))) == Alert {
+    subject: "Café is down",
+    date: stamp_at(10),
+    route: [Hop { host: "relay", stamp: stamp_at(20) }, Hop { host: "inbox", stamp: stamp_at(30) }],
+    unstamped_hosts: ["scanner"],
+  }
+}
+
+expect read_alert("") == Alert { date: none, route: [] }
+
+test "comments and odd names don't hide a relay or its stamp" {
+  value = each(
+    "by mx;{one_minute_in}",
+    "FROM a BY mx; {one_minute_in}",
+    "from by by mx; {one_minute_in}",
+    "from a (signed by b; (nested) by c) by mx(Postfix); {one_minute_in}",
+    "from a (\\) by b) by mx; {one_minute_in}",
+    "from a by mx for <a;b@c>; {one_minute_in} (envelope-from a; b)",
+    "from a by mx (never closed; {one_minute_in}",
+  )
+  expect read_received(value) == ("mx", stamp_at(60))
+}
+
+test "a hop needs no host" {
+  value = each("(qmail 7 invoked by uid 0)", "from", "from a by", "")
+  expect read_received("{value}; {one_minute_in}") == ("", stamp_at(60))
+}
+
+test "a time that's missing, impossible or has no known zone is unreadable" {
+  value = each(
+    "",
+    "30 Feb 2027 10:00:00 +0000",
+    "5 Jan 2027 10:00:00",
+    "5 Jan 2027 10:00:00 IST",
+    "31 Dec 9999 23:59:59 -0100",
+  )
+  expect read_received("by mx; {value}") == ("mx", none)
+  expect read_alert("Date: {value}\n").date is none
+}
+
+expect read_received("by mx {one_minute_in}") == ("mx", none)
+
+test "damaged mail is still read" (position: u16, new_byte: u8?) {
+  var bytes = copy message.bytes
+  index = Int(position) % bytes.size
+  if new_byte is some(byte) { bytes[index] = byte } else { bytes.truncate(index) }
+  _ = read_alert(bytes)
+}
+
+test "any Received value is read" (value: List<u8>) { _ = read_received(value) }
