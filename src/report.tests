@@ -1,0 +1,64 @@
+import ./helpers { route_of, stamp_at }
+import ./hops { Hop, Stamp }
+
+fn text_of(alerts: [Alert], tolerance: Tolerance) -> Text {
+  var bytes = List<u8>()
+  write(alerts, tolerance, piece => bytes.extend(piece))
+  bytes.into_text() else panic("a report is UTF-8")
+}
+
+expect text_of([], 90s) == "Timeline: 0 alerts (times in UTC, tolerance 1m30s)\n"
+
+test "each alert shows its window or its conflict, and what became of each hop" {
+  alerts = [
+    Alert { subject: "Disk full", date: stamp_at(60), route: route_of([55, 0, 70]) },
+    Alert { subject: "Link down", date: stamp_at(60), route: route_of([39]) },
+    Alert { date: none, route: route_of([30]), unstamped_hosts: [""] },
+  ]
+  expect text_of(alerts, 10s) == """
+    Timeline: 2 alerts (times in UTC, tolerance 10s)
+
+    (unknown)           to 1970-01-01 00:00:40  #3  (no subject)
+        dated      (no readable Date)
+        trusted    1970-01-01 00:00:30  relay
+        ignored    (no readable stamp)  (unnamed relay)
+
+    1970-01-01 00:00:50 to 1970-01-01 00:01:05  #1  Disk full
+        dated      1970-01-01 00:01:00
+        trusted    1970-01-01 00:00:55  relay
+        discarded  1970-01-01 00:00:00  relay  (55s before the previous hop)
+        trusted    1970-01-01 00:01:10  relay
+
+    Conflicting: 1 alert (not on the timeline)
+
+    #2  Link down
+        dated      1970-01-01 00:01:00
+        trusted    1970-01-01 00:00:39  relay
+        conflict   the trail goes back from 1970-01-01 00:01:00 to 1970-01-01 00:00:39, by more than twice the tolerance
+
+    """
+}
+
+test "a subject or a host can't add a line or an escape" (text: Text) {
+  hostile = "{text}\n\r\u{1b}[2J"
+  route = [Hop { host: hostile, stamp: stamp_at(0) }]
+  printed = text_of([Alert { subject: hostile, date: none, route, unstamped_hosts: [hostile] }], 0s)
+  expect printed.count("\n") == 6
+  expect printed.chars.all(c => c == '\n' or not c.is_unsafe_to_print())
+}
+
+test "a stamp is printed as std prints it" (stamp: Stamp) {
+  expect format_time(stamp).replace(" ", "T")[..19] == time.format(stamp)[..19]
+}
+
+test "a window's ends are never rounded or clamped" {
+  expect format_time(Moment.epoch() - 500ms) == "1969-12-31 23:59:59.5"
+  expect format_time(Moment.epoch() + 1us) == "1970-01-01 00:00:00.000001"
+  expect format_time(Moment.from_ms(time.max_millis) + 1ms) == "10000-01-01 00:00:00"
+  expect format_time(Moment.from_ms(time.min_millis) - 1s) == "-0001-12-31 23:59:59"
+}
+
+test "a hop can run backward by thousands of years" {
+  alert = Alert { date: none, route: route_of([60_000_000 * 3600, 0]) }
+  expect text_of([alert], 0s).contains("(60000000h0m0s before the previous hop)")
+}
