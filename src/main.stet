@@ -1,4 +1,6 @@
 // pager-timeline --tolerance DURATION [ARCHIVE]
+must only panic explicitly
+
 import cli
 import io
 import system
