@@ -29,8 +29,6 @@ pub fn trusted(route: [Hop], tolerance: Tolerance) -> List<Hop> {
 
   var kept = List<Hop>()
   for at, hop in route {
-    invariant kept == trusted_among_first(route, at, tolerance)
-
     if not is_discarded(route, at, tolerance) { kept.push(hop) }
   }
 

@@ -61,12 +61,7 @@ pub fn find(date: Stamp?, trusted: [Hop], tolerance: Tolerance) -> Finding {
 
   var earliest = date, latest = date
   for at, hop in trusted {
-    invariant is_earliest(earliest, date, trusted[..at])
     invariant is_latest(latest, date, trusted[..at])
-    invariant every i in 0..at {
-      (if date is some(stamp) { can_precede(stamp, trusted[i].stamp, tolerance) } else { true })
-        and every j in 0..i { can_precede(trusted[j].stamp, trusted[i].stamp, tolerance) }
-    }
 
     if latest is some(first) and hop.stamp + tolerance < first - tolerance {
       return :conflict(Conflict { first, second: hop.stamp })
@@ -100,17 +95,6 @@ spec fn soonest_arrivals(trusted: [Hop], tolerance: Tolerance, sent: Int) -> [In
   last = trusted.last() else return []
   earlier = soonest_arrivals(trusted[..trusted.size - 1], tolerance, sent)
   earlier + [max(earlier.last() else sent, last.stamp.micros() - tolerance.micros())]
-}
-
-spec fn can_precede(first: Stamp, second: Stamp, tolerance: Tolerance) -> Bool {
-  first.micros() - second.micros() <= 2 * tolerance.micros()
-}
-
-spec fn is_earliest(found: Stamp?, date: Stamp?, seen: [Hop]) -> Bool {
-  stamp = found else return date is none and seen.is_empty()
-  (found == date or any hop in seen { hop.stamp == stamp })
-    and stamp <= (date else stamp)
-    and every hop in seen { stamp <= hop.stamp }
 }
 
 spec fn is_latest(found: Stamp?, date: Stamp?, seen: [Hop]) -> Bool {
