@@ -14,3 +14,14 @@
 4. An alert is conflicting, and off the timeline, exactly when no time fits its Date and its trusted hops.
 5. No alert is lost or shown twice.
 6. Alerts are in order of window start, and then of archive position, so the same archive always prints the same timeline.
+
+## Other rules
+- The first hop is never discarded, since the Date field isn't a hop.
+- A Date or a stamp is readable only if it's a mail date (RFC 5322, with no fraction of a second) in a known zone, and falls in the years 0 to 9999 in UTC. A missing or ambiguous zone, such as IST, isn't guessed at.
+- A stamp is taken as exact, so the tolerance has to cover its rounding to a second or a minute.
+- Only Received fields are hops. X-Received fields and the date on the mbox's From line aren't used.
+- If a message has two Date fields, the first counts.
+- Every message is an alert, even a duplicate or one that's flagged as deleted. The exception is the folder's own data that Dovecot and Alpine put first, which has no position.
+- Conflicting alerts are listed in archive order, each with the first contradiction along its route.
+- Control characters in a subject or a host are printed as U+FFFD, and a tab as a space.
+- The tolerance has no default, and is from 0s to 10,000 years, which is more than any two stamps can differ by.
