@@ -40,6 +40,32 @@ pub spec fn includes(finding: Finding, sent: Int) -> Bool {
     and (if window.end is some(end) { sent <= end.micros() } else { true })
 }
 
+// Whether `conflict` is the first contradiction along the route. Its second stamp is that of the
+// first hop to clash with anything before it, and its first is the latest reading before that hop.
+pub spec fn is_first_conflict(
+  conflict: Conflict,
+  date: Stamp?,
+  trusted: [Hop],
+  tolerance: Tolerance,
+) -> Bool {
+  clashes(conflict.first, conflict.second, tolerance) and any at in 0..trusted.size {
+    trusted[at].stamp == conflict.second
+      and is_latest(conflict.first, date, trusted[..at])
+      and has_no_clash(date, trusted[..at], tolerance)
+  }
+}
+
+spec fn clashes(first: Stamp, second: Stamp, tolerance: Tolerance) -> Bool {
+  first.micros() - second.micros() > 2 * tolerance.micros()
+}
+
+spec fn has_no_clash(date: Stamp?, seen: [Hop], tolerance: Tolerance) -> Bool {
+  every at in 0..seen.size {
+    not (date is some(stamp) and clashes(stamp, seen[at].stamp, tolerance))
+      and every earlier in 0..at { not clashes(seen[earlier].stamp, seen[at].stamp, tolerance) }
+  }
+}
+
 pub fn find(date: Stamp?, trusted: [Hop], tolerance: Tolerance) -> Finding {
   // No time at which the alert could have been sent is left out, or lost to a conflict.
   claim every sent: Int, arrivals: [Int] {
@@ -59,9 +85,20 @@ pub fn find(date: Stamp?, trusted: [Hop], tolerance: Tolerance) -> Finding {
     }
   }
 
+  claim if result is :conflict(conflict) { is_first_conflict(conflict, date, trusted, tolerance) }
+
+  // Two clocks are never blamed if both could be right, whenever the alert really passed them.
+  claim every first_time: Int, second_time: Int {
+    if result is :conflict(conflict) and first_time <= second_time {
+      not is_accurate(conflict.first, first_time, tolerance)
+        or not is_accurate(conflict.second, second_time, tolerance)
+    }
+  }
+
   var earliest = date, latest = date
   for at, hop in trusted {
     invariant is_latest(latest, date, trusted[..at])
+    invariant has_no_clash(date, trusted[..at], tolerance)
 
     if latest is some(first) and hop.stamp + tolerance < first - tolerance {
       return :conflict(Conflict { first, second: hop.stamp })

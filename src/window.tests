@@ -37,6 +37,16 @@ test "hops that contradict each other are a conflict" {
   expect find_at(none, [100, 51], 10s) == clash(100, 51)
 }
 
+test "a conflict is the first contradiction, and not the largest" {
+  expect find_at(100, [79, 0], 10s) == clash(100, 79)
+  expect find_at(0, [100, 79, 9000, -9000], 10s) == clash(100, 79)
+}
+
+test "a hop that clashes with several readings is set against the latest" {
+  expect find_at(100, [110, 105, 0], 10s) == clash(110, 0)
+  expect find_at(110, [100, 105, 0], 10s) == clash(110, 0)
+}
+
 test "without a Date, a window has no start" {
   expect find_at(none, [100, 95], 10s) == between(none, 105)
   expect find_at(none, [], 10s) == between(none, none)
