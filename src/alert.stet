@@ -10,5 +10,23 @@ pub data Alert {
 }
 
 pub fn Alert.finding(self, tolerance: Tolerance) -> Finding {
+  spec kept = hops.without_backward_hops(@route, tolerance)
+
+  // The window holds exactly the times that fit this alert's Date and trusted hops, and there's a
+  // conflict only if none does.
+  claim every sent: Int, arrivals: [Int] {
+    if window.is_possible_journey(@date, kept, tolerance, sent, arrivals) {
+      window.includes(result, sent)
+    }
+  }
+
+  claim every sent: Int {
+    if window.includes(result, sent) { window.could_be_sent_at(@date, kept, tolerance, sent) }
+  }
+
+  claim if result is :conflict(conflict) {
+    window.is_first_conflict(conflict, @date, kept, tolerance)
+  }
+
   window.find(@date, hops.trusted(@route, tolerance), tolerance)
 }

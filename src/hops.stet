@@ -25,7 +25,7 @@ pub fn is_discarded(route: [Hop], at: Size, tolerance: Tolerance) -> Bool {
 
 // Returns the hops that aren't discarded, in order.
 pub fn trusted(route: [Hop], tolerance: Tolerance) -> List<Hop> {
-  claim result == trusted_among_first(route, route.size, tolerance)
+  claim result == without_backward_hops(route, tolerance)
 
   var kept = List<Hop>()
   for at, hop in route {
@@ -33,6 +33,11 @@ pub fn trusted(route: [Hop], tolerance: Tolerance) -> List<Hop> {
   }
 
   kept
+}
+
+// The hops that the spec says to trust.
+pub spec fn without_backward_hops(route: [Hop], tolerance: Tolerance) -> [Hop] {
+  trusted_among_first(route, route.size, tolerance)
 }
 
 spec fn trusted_among_first(route: [Hop], count: Int, tolerance: Tolerance) -> [Hop] {

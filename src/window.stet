@@ -30,6 +30,16 @@ pub spec fn is_possible_journey(
     }
 }
 
+// Whether some journey starts at `sent`. If any does, so does the one with the soonest arrivals.
+pub spec fn could_be_sent_at(
+  date: Stamp?,
+  trusted: [Hop],
+  tolerance: Tolerance,
+  sent: Int,
+) -> Bool {
+  is_possible_journey(date, trusted, tolerance, sent, soonest_arrivals(trusted, tolerance, sent))
+}
+
 spec fn is_accurate(stamp: Stamp, true_time: Int, tolerance: Tolerance) -> Bool {
   true_time - tolerance.micros() <= stamp.micros() <= true_time + tolerance.micros()
 }
@@ -74,15 +84,7 @@ pub fn find(date: Stamp?, trusted: [Hop], tolerance: Tolerance) -> Finding {
 
   // The alert could have been sent at any time in the window, so none could be narrower.
   claim every sent: Int {
-    if includes(result, sent) {
-      is_possible_journey(
-        date,
-        trusted,
-        tolerance,
-        sent,
-        soonest_arrivals(trusted, tolerance, sent),
-      )
-    }
+    if includes(result, sent) { could_be_sent_at(date, trusted, tolerance, sent) }
   }
 
   claim if result is :conflict(conflict) { is_first_conflict(conflict, date, trusted, tolerance) }
