@@ -40,7 +40,7 @@ pub spec fn without_backward_hops(route: [Hop], tolerance: Tolerance) -> [Hop] {
   trusted_among_first(route, route.size, tolerance)
 }
 
-spec fn trusted_among_first(route: [Hop], count: Int, tolerance: Tolerance) -> [Hop] {
+pub spec fn trusted_among_first(route: [Hop], count: Int, tolerance: Tolerance) -> [Hop] {
   if count <= 0 or count > route.size { return [] }
   earlier = trusted_among_first(route, count - 1, tolerance)
   hop = route[count - 1]
