@@ -27,6 +27,9 @@ pub fn build(alerts: [Alert], tolerance: Tolerance) -> Timeline {
   }
 
   claim every at in 1..result.placed.size { is_in_order(result.placed[at - 1], result.placed[at]) }
+  claim every at in 1..result.conflicting.size {
+    result.conflicting[at - 1].index < result.conflicting[at].index
+  }
 
   var placed = List<Placed>(), conflicting = List<Conflicting>()
   for index, alert in alerts {
