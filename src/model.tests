@@ -1,6 +1,6 @@
-// Compares the command with a slow model that's written from the spec and NOTES.md. The model uses
-// none of the program's code. It finds a window by trying every second.
-import server/scenarios { run_command }
+// Compares all that the command prints with a slow model that's written from the spec and NOTES.md.
+// The model uses none of the program's code. It finds a window by trying every second.
+import server/scenarios { CommandResult, run_command }
 import ./main
 
 // Times are seconds after 12:00:00, in a range so small that ties and near misses are common.
@@ -10,39 +10,45 @@ type Slack = Int where 0 <= it <= 4
 // `stamps` is in the order of travel, with none for a Received field that has no readable time.
 data Mail { date: Second?, stamps: List<Second?> }
 
+// A hop with a readable stamp. `backward_by` is none if it's trusted.
+data Reading { host: Text, second: Int, backward_by: Int? }
+
+// Every subject and host is different, so one that's printed in the wrong place shows.
+fn subject_of(index: Int) -> Text { "alert {index}" }
+fn host_of(index: Int, position: Int) -> Text { "mx{position}.route{index}" }
+
 fn archive_of(mails: [Mail]) -> Text {
   var archive = ""
-  for mail in mails {
+  for index, mail in mails {
     archive.add("From a@example.com Tue Jan  5 12:00:00 2027\n")
-    for stamp in reverse mail.stamps {
+    for position, stamp in reverse mail.stamps {
       written = if stamp is some(second) { "5 Jan 2027 13:00:{second} +0100" } else { "soon" }
-      archive.add("Received: by mx; {written}\n")
+      archive.add("Received: by {host_of(index, position)}; {written}\n")
     }
 
     if mail.date is some(second) { archive.add("Date: 5 Jan 2027 12:00:{second} +0000\n") }
-    archive.add("Subject: alert\n\nbody\n\n")
+    archive.add("Subject: {subject_of(index)}\n\nbody\n\n")
   }
 
   archive
 }
 
-// Returns each hop's stamp, and whether it's kept.
-fn judged_hops(mail: Mail, slack: Int) -> List<(Int, Bool)> {
-  var judged = List<(Int, Bool)>()
-  for stamp in mail.stamps {
+fn readings_of(index: Int, mail: Mail, slack: Int) -> List<Reading> {
+  var readings = List<Reading>()
+  for position, stamp in mail.stamps {
     second = stamp else continue
-    runs_backward = judged.last() is some(previous) and previous.0 - second > slack
-    judged.push((second, not runs_backward))
+    step = if readings.last() is some(previous) { previous.second - second } else { 0 }
+    backward_by: Int? = if step > slack { step } else { none }
+    readings.push(Reading { host: host_of(index, position), second, backward_by })
   }
 
-  judged
+  readings
 }
 
-fn could_be_sent_at(sent: Int, mail: Mail, slack: Int) -> Bool {
-  if mail.date is some(date) and (date - sent).abs() > slack { return false }
+fn could_be_sent_at(sent: Int, date: Second?, trusted: [Int], slack: Int) -> Bool {
+  if date is some(second) and (second - sent).abs() > slack { return false }
   var now = sent
-  for (stamp, is_kept) in judged_hops(mail, slack) {
-    if not is_kept { continue }
+  for stamp in trusted {
     while (stamp - now).abs() > slack {
       now += 1
       if now > 59 { return false }
@@ -52,57 +58,98 @@ fn could_be_sent_at(sent: Int, mail: Mail, slack: Int) -> Bool {
   true
 }
 
+fn sending_times(date: Second?, trusted: [Int], slack: Int) -> List<Int> {
+  var possible = List<Int>()
+  for sent in 0..60 {
+    if could_be_sent_at(sent, date, trusted, slack) { possible.push(sent) }
+  }
+
+  possible
+}
+
+fn clock(second: Int) -> Text { "2027-01-05 12:00:{second}" }
+
 // No stamp is near either end of the minute, so a window that reaches one is open on that side.
 fn window_end(second: Int) -> Text {
-  if second == 0 or second == 59 { return "(unknown)".pad_end(19) }
-  "2027-01-05 12:00:{second}"
+  if second == 0 or second == 59 { "(unknown)          " } else { clock(second) }
 }
 
-fn verdicts(mail: Mail, slack: Int) -> List<Text> {
-  judged_hops(mail, slack).map(((stamp, is_kept)) => {
-    "    {if is_kept { "trusted  " } else { "discarded" }}  2027-01-05 12:00:{stamp}"
-  })
+// Returns an alert's title and the rows below it, except for a conflict.
+fn description(index: Int, mail: Mail, readings: [Reading]) -> Text {
+  dated = if mail.date is some(second) { clock(second) } else { "(no readable Date)" }
+  var text = "#{index + 1}  {subject_of(index)}\n    dated      {dated}\n"
+  for reading in readings {
+    hop = "{clock(reading.second)}  {reading.host}"
+    text.add(match reading.backward_by {
+      some(step) => "    discarded  {hop}  ({step}s before the previous hop)\n"
+      none => "    trusted    {hop}\n"
+    })
+  }
+
+  for position, stamp in mail.stamps {
+    if stamp is none {
+      text.add("    ignored    (no readable stamp)  {host_of(index, position)}\n")
+    }
+  }
+
+  text
 }
 
-fn expected_lines(mails: [Mail], slack: Int) -> List<Text> {
+// Adds one hop at a time, and blames the one that leaves no time at which the alert could be sent.
+fn conflict_row(date: Second?, trusted: [Int], slack: Int) -> Text {
+  var at = 0
+  while not sending_times(date, trusted[..=at], slack).is_empty() { at += 1 }
+  latest = max(trusted[..at].max() else 0, date else 0)
+  "    conflict   the trail goes back from {clock(latest)} to {clock(trusted[at])}, "
+    + "by more than twice the tolerance\n"
+}
+
+fn count_of(entries: [Text]) -> Text {
+  if entries.size == 1 { "1 alert" } else { "{entries.size} alerts" }
+}
+
+fn expected_output(mails: [Mail], slack: Int) -> Text {
   var by_start = List.filled(60, List<Text>()), conflicting = List<Text>()
   for index, mail in mails {
-    var possible = List<Int>()
-    for sent in 0..60 {
-      if could_be_sent_at(sent, mail, slack) { possible.push(sent) }
-    }
-
-    title = "#{index + 1}  alert"
+    readings = readings_of(index, mail, slack)
+    trusted = readings.filter(reading => reading.backward_by is none).map(reading => reading.second)
+    possible = sending_times(mail.date, trusted, slack)
+    text = description(index, mail, readings)
     if possible.first() is some(start) and possible.last() is some(end) {
-      by_start[start].push("{window_end(start)} to {window_end(end)}  {title}")
-      by_start[start].append(verdicts(mail, slack))
+      by_start[start].push("\n{window_end(start)} to {window_end(end)}  {text}")
     } else {
-      conflicting.push(title)
-      conflicting.append(verdicts(mail, slack))
+      conflicting.push("\n{text}{conflict_row(mail.date, trusted, slack)}")
     }
   }
 
-  by_start.flat_map(lines => lines) + conflicting
+  placed = by_start.flat_map(entries => entries)
+  timeline = "Timeline: {count_of(placed)} (times in UTC, tolerance {slack}s)\n{placed.join("")}"
+  if conflicting.is_empty() { return timeline }
+  "{timeline}\nConflicting: {count_of(conflicting)} (not on the timeline)\n{conflicting.join("")}"
 }
 
-// Keeps the windows, the titles and the verdicts. report.tests checks the rest of the wording.
-fn decisions(output: Str) -> List<Text> {
-  var lines = List<Text>()
-  for line in output.lines() {
-    if line.has('#') { lines.push(line) }
-    if line.starts_with("    trusted") or line.starts_with("    discarded") {
-      lines.push(line.cut_text("  mx").0)
-    }
-  }
-
-  lines
+fn expect_agreement(mails: [Mail], slack: Int) {
+  scenarios.run(main.main, autostart: false, () => {
+    expect run_command("-t {slack}s", input: archive_of(mails))
+      == CommandResult { stdout: expected_output(mails, slack) }
+  })
 }
 
 test "the command agrees with a search of every second" (mails: List<Mail>, slack: Slack)
     with scenarios {
-  scenarios.run(main.main, autostart: false, () => {
-    outcome = run_command("-t {slack}s", input: archive_of(mails))
-    expect outcome.exit_code == 0
-    expect decisions(outcome.stdout) == expected_lines(mails, slack)
-  })
+  expect_agreement(mails, slack)
+}
+
+// At a tolerance of 2s, these stamps differ by exactly once and twice that, and by a second more.
+test "the command agrees with the search on every short route" with scenarios {
+  choices: List<Second?> = [none, 20, 22, 23, 24, 25]
+  date = choices[each(0..6)]
+  var mails = List<Mail>()
+  for first in choices {
+    for second in choices {
+      for third in choices { mails.push(Mail { date, stamps: [first, second, third] }) }
+    }
+  }
+
+  expect_agreement(mails, 2)
 }
