@@ -1,5 +1,6 @@
 import ./helpers { stamp_at }
 
+const epoch = "Thu, 1 Jan 1970 00:00:00 +0000"
 const one_minute_in = "Thu, 1 Jan 1970 00:01:00 +0000"
 
 const message = """
@@ -26,6 +27,18 @@ test "hops are read from the bottom up, with their zones applied" {
 
 expect read_alert("") == Alert { date: none, route: [] }
 
+test "the first of two Date fields counts, even if it's the later one or can't be read" {
+  expect read_alert(
+    "Date: {one_minute_in}\nDate: {each(epoch, "1 Jan 1971 00:00 GMT", "soon")}\n"
+  ).date == stamp_at(60)
+  expect read_alert("Date: soon\nDate: {one_minute_in}\n").date is none
+}
+
+test "a stamp may be anywhere in the years 0 to 9999" {
+  expect read_stamp("1 Jan 0000 00:00:00 +0000") == stamp_at(-62_167_219_200)
+  expect read_stamp("31 Dec 9999 23:59:59 +0000") == stamp_at(253_402_300_799)
+}
+
 test "comments and odd names don't hide a relay or its stamp" {
   value = each(
     "by mx;{one_minute_in}",
@@ -50,6 +63,9 @@ test "a time that's missing, impossible or has no known zone is unreadable" {
     "30 Feb 2027 10:00:00 +0000",
     "5 Jan 2027 10:00:00",
     "5 Jan 2027 10:00:00 IST",
+    "5 Jan 2027 +0000",
+    "5 Jan 2027 10:00:00.5 +0000",
+    "1 Jan 0000 00:00:00 +0100",
     "31 Dec 9999 23:59:59 -0100",
   )
   expect read_received("by mx; {value}") == ("mx", none)

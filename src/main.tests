@@ -58,6 +58,17 @@ test "the tolerance is required, and its range is checked" with scenarios {
   })
 }
 
+test "the largest tolerance is 10,000 years, and its windows aren't clamped" with scenarios {
+  with_tool(() => {
+    archive = "{separator}Date: 1 Jan 0000 00:00:00 +0000\n\n"
+      + "{separator}Date: 31 Dec 9999 23:59:59 +0000\n\n"
+    printed = run_command("-t 87658200h", input: archive).stdout
+    expect printed.contains("\n-10000-01-01 00:00:00 to 10000-01-01 00:00:00  #1")
+    expect printed.contains("\n-0001-12-31 23:59:59 to 19999-12-31 23:59:59  #2")
+    expect run_command("-t 87658200h1us", input: archive).exit_code == 2
+  })
+}
+
 test "a reader that goes away ends the tool with 141" with scenarios {
   with_tool(() => {
     process = start_command("-t 30s outage.mbox")

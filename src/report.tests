@@ -47,6 +47,9 @@ test "a subject or a host can't add a line or an escape" (text: Text) {
   expect printed.chars.all(c => c == '\n' or not c.is_unsafe_to_print())
 }
 
+expect printable("a\tb\u{1b}c", "(blank)") == "a b\u{fffd}c"
+expect printable(" \t", "(blank)") == "(blank)"
+
 test "a stamp is printed as std prints it" (stamp: Stamp) {
   expect format_time(stamp).replace(" ", "T")[..19] == time.format(stamp)[..19]
 }
