@@ -4,10 +4,9 @@ must only panic explicitly
 import cli
 import io
 import system
-import extra/mbox
 import ./alert { Alert }
+import ./archive
 import ./hops { Tolerance }
-import ./mail
 import ./report
 
 // Prints when each alert in an mbox archive could have been sent, in order.
@@ -18,17 +17,9 @@ data Options {
 
 Options is cli.Cli { archive as "ARCHIVE", tolerance as "-t --tolerance" }
 
-// Only one message is in memory at a time, and an alert keeps nothing of its body.
 fn read_archive(path: Path?) -> List<Alert> {
-  var input = io.reader_or_stdin(path), reader = mbox.Reader.new(), alerts = List<Alert>()
-  reader.max_message_bytes = system.no_limit
-  var is_first = true
-  while reader.next(() => input.next()) is some(message) {
-    if not (is_first and message.is_folder_data()) { alerts.push(mail.read_alert(message.bytes)) }
-    is_first = false
-  }
-
-  alerts
+  var input = io.reader_or_stdin(path)
+  archive.read(() => input.next())
 }
 
 fn main() -> u8 {

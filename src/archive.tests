@@ -1,0 +1,72 @@
+const separator = "From alerts@example.com Tue Jan  5 03:12:21 2027\n"
+
+fn read_in_chunks(file: [u8], chunk_size: Int) -> List<Alert> {
+  var start = 0
+  read(() => {
+    if start == file.size { return none }
+    chunk = copy file[start..min(start + chunk_size, file.size)]
+    start += chunk.size
+    chunk
+  })
+}
+
+// Returns the alerts' subjects, which mustn't depend on how the archive arrives.
+fn subjects(file: Str) -> List<Text> {
+  alerts = read_in_chunks(file, 1 << 20)
+  expect read_in_chunks(file, 1) == alerts
+  alerts.map(alert => alert.subject)
+}
+
+// Returns a message as it's stored, with its separator. Each line of the arguments ends in LF.
+fn stored(subject: Str, fields: Str = "", body: Str = "body\n") -> Text {
+  "{separator}{fields}Subject: {subject}\n\n{body}\n"
+}
+
+test "a duplicate is still an alert" {
+  original = stored("a", "Message-ID: <1@example.com>\nDate: 5 Jan 2027 03:00:00 +0000\n")
+  expect subjects(original + original + stored("b") + original) == ["a", "a", "b", "a"]
+}
+
+test "a message is still an alert if it's flagged as deleted, or has a folder's counters" {
+  flagged = stored(
+    "a",
+    each("Status: RO\nX-Status: D\n", "X-Mozilla-Status: 0009\n", "X-IMAPbase: 1799118000 3\n"),
+  )
+  expect subjects(flagged + flagged) == ["a", "a"]
+}
+
+test "a message with no header is still an alert, and its separator's date isn't used" {
+  expect read_in_chunks("{separator}\n{separator}\nbody\n", 64)
+    == List.filled(2, Alert { date: none, route: [] })
+}
+
+test "a body line that only resembles a separator doesn't begin an alert" {
+  line = each(
+    "From the load balancer's logs:\n",
+    "From 10.0.0.1 icmp_seq=1 Destination Host Unreachable\n",
+    "From root\n",
+    "From: alerts@example.com\n",
+    ">From here on\n",
+    ">{separator}",
+    ">>{separator}",
+    " {separator}",
+  )
+  body = "{each("", "text\n", "text\n\n")}{line}Subject: quoted\n"
+  file = stored("a", body: body) + stored("b")
+  expect subjects(file.replace("\n", each("\n", "\r\n"))) == ["a", "b"]
+}
+
+test "the separators of common mail programs begin an alert, even with no blank line before" {
+  line = each(
+    separator[..],
+    "From - Tue Jan 05 03:12:21 2027\n",
+    "From 1790000000000000000@xxx Tue Jan 05 03:12:21 +0000 2027\n",
+    "From MAILER-DAEMON Tue Jan  5 03:12:21 2027\n",
+    "From alerts@example.com\n",
+  )
+  expect subjects("{line}Subject: a\n\nbody\n{each("\n", "")}{line}Subject: b\n") == ["a", "b"]
+}
+
+test "a quoted separator above a header doesn't hide the header" {
+  expect subjects(stored("a", ">{separator}")) == ["a"]
+}
