@@ -70,3 +70,39 @@ test "the separators of common mail programs begin an alert, even with no blank 
 test "a quoted separator above a header doesn't hide the header" {
   expect subjects(stored("a", ">{separator}")) == ["a"]
 }
+
+fn length_field(size: Int) -> Text { "Content-Length: {size}\n" }
+
+test "a Content-Length that ends at a later separator doesn't hide the alert in between" {
+  // The last line ending is the blank line that comes before a separator.
+  between = stored("b", each("", length_field(5)))
+  first = stored("a", length_field("body\n\n{between}".size - 1))
+  expect subjects(first + between + stored("c")) == ["a", "b", "c"]
+  expect subjects(first + between) == ["a", "b"]
+}
+
+test "a Date, a Received field or a Subject is enough to get an alert past a Content-Length" {
+  field = each("Date: soon", "received: by mx", "Subject:")
+  expect subjects(stored("a", length_field(9999)) + "{separator}{field}\n\nbody\n") == ["a", ""]
+}
+
+test "no Content-Length hides an alert or adds one" {
+  length = each("-1", "", "many", "9223372036854775807", "99999999999999999999", "{each(0..200)}")
+  expect subjects(stored("a", "Content-Length: {length}\n") + stored("b") + stored("c"))
+    == ["a", "b", "c"]
+}
+
+// Mutt and Dovecot store a body this way.
+test "an unquoted From line in a body of the stated length doesn't begin an alert" {
+  newline = each("\n", "\r\n")
+  line = "From 03:10:00 until 2000 requests had failed\n"
+  body = each("", "text\n", "text\n\n") + line + each("", "Host: db1\n", "\n{line}text\n")
+  first = stored("a", length_field(body.replace("\n", newline).size), body)
+
+  // The last message has nothing but its place after the body to show that it's a message.
+  expect subjects("{first}{first}From \n".replace("\n", newline)) == ["a", "a", ""]
+}
+
+test "an unquoted separator begins an alert if no Content-Length covers it" {
+  expect subjects(stored("a", each("", length_field(5)), "text\n\n{separator}text\n")) == ["a", ""]
+}

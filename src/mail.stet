@@ -4,8 +4,12 @@ import extra/mime
 import ./alert { Alert }
 import ./hops { Hop, Stamp }
 
-pub fn read_alert(message: [u8]) -> Alert {
-  headers = mime.Headers.parse(message)
+// Whether there's any field that `read_alert` uses.
+pub fn has_alert_field(headers: mime.Headers) -> Bool {
+  ["date", "received", "subject"].any(name => headers.get(name) is not none)
+}
+
+pub fn read_alert(headers: mime.Headers) -> Alert {
   var route = List<Hop>(), unstamped_hosts = List<Text>()
 
   // Each relay puts its field on top, so the last one is the first hop.

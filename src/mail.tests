@@ -16,8 +16,10 @@ const message = """
   Received: by body; 1 Jan 1970 00:00:02 +0000
   """
 
+fn alert_of(bytes: [u8]) -> Alert { read_alert(mime.Headers.parse(bytes)) }
+
 test "hops are read from the bottom up, with their zones applied" {
-  expect read_alert(message.replace("\n", each("\n", "\r\n"))) == Alert {
+  expect alert_of(message.replace("\n", each("\n", "\r\n"))) == Alert {
     subject: "Café is down",
     date: stamp_at(10),
     route: [Hop { host: "relay", stamp: stamp_at(20) }, Hop { host: "inbox", stamp: stamp_at(30) }],
@@ -25,13 +27,13 @@ test "hops are read from the bottom up, with their zones applied" {
   }
 }
 
-expect read_alert("") == Alert { date: none, route: [] }
+expect alert_of("") == Alert { date: none, route: [] }
 
 test "the first of two Date fields counts, even if it's the later one or can't be read" {
-  expect read_alert(
+  expect alert_of(
     "Date: {one_minute_in}\nDate: {each(epoch, "1 Jan 1971 00:00 GMT", "soon")}\n"
   ).date == stamp_at(60)
-  expect read_alert("Date: soon\nDate: {one_minute_in}\n").date is none
+  expect alert_of("Date: soon\nDate: {one_minute_in}\n").date is none
 }
 
 test "a stamp may be anywhere in the years 0 to 9999" {
@@ -69,7 +71,7 @@ test "a time that's missing, impossible or has no known zone is unreadable" {
     "31 Dec 9999 23:59:59 -0100",
   )
   expect read_received("by mx; {value}") == ("mx", none)
-  expect read_alert("Date: {value}\n").date is none
+  expect alert_of("Date: {value}\n").date is none
 }
 
 expect read_received("by mx {one_minute_in}") == ("mx", none)
@@ -78,7 +80,7 @@ test "damaged mail is still read" (position: u16, new_byte: u8?) {
   var bytes = copy message.bytes
   index = Int(position) % bytes.size
   if new_byte is some(byte) { bytes[index] = byte } else { bytes.truncate(index) }
-  _ = read_alert(bytes)
+  _ = alert_of(bytes)
 }
 
 test "any Received value is read" (value: List<u8>) { _ = read_received(value) }

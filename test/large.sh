@@ -2,12 +2,13 @@
 # Runs the built program, $PROGRAM, on large archives.
 set -eu
 
-# 200,000 alerts, with many ties. Every tenth is conflicting.
+# 200,000 alerts, with many ties. Every tenth is conflicting, and each has a false Content-Length.
 awk 'BEGIN {
   for (n = 1; n <= 200000; n++) {
     clock = sprintf("%02d:%02d", (n * 7919) % 59, (n * 31) % 60)
     print "From a@example.com Tue Jan  5 12:00:00 2027"
     print "Received: from a by mx; 5 Jan 2027 " (n % 10 ? "12:" : "11:") clock " +0000"
+    print "Content-Length: " (n % 2 ? n % 1000 : 999999999)
     print "Date: 5 Jan 2027 12:" clock " +0000\nSubject: alert\n\nbody\n"
   }
 }' | "$PROGRAM" -t 30s > out
