@@ -24,6 +24,7 @@
 - If a message has two Date fields, the first counts.
 - Every message is an alert, even a duplicate or one that's flagged as deleted. The exception is the folder's own data that Dovecot and Alpine put first, which has no position.
 - A message begins at a line that starts with "From " and has a time and a year, just an address, a dash or nothing. Any other line, such as "From root" or one that's quoted with ">", is part of the message before it.
+- An archive that's cut short is read as far as it goes, with no warning. A last line with no line ending isn't read as a field, since half of a time can look like another time.
 - Conflicting alerts are listed in archive order, each with the first contradiction along its route.
 - Control characters in a subject or a host are printed as U+FFFD, and a tab as a space.
 - The tolerance has no default, and is from 0s to 10,000 years, which is more than any two stamps can differ by.

@@ -18,7 +18,7 @@ pub fn read<E>(next_chunk: fn() -> List<u8>? fails E) -> List<Alert> {
   reader.trusts_content_length = false
   var is_first = true, stated_end = 0
   while reader.next(() => next_chunk()) is some(message) {
-    headers = mime.Headers.parse(message.bytes)
+    headers = mail.read_headers(message.bytes)
     is_folder_data = is_first and message.is_folder_data()
     is_first = false
 

@@ -1,3 +1,6 @@
+import ./helpers { stamp_at }
+import ./hops { Hop }
+
 const separator = "From alerts@example.com Tue Jan  5 03:12:21 2027\n"
 
 fn read_in_chunks(file: [u8], chunk_size: Int) -> List<Alert> {
@@ -105,4 +108,36 @@ test "an unquoted From line in a body of the stated length doesn't begin an aler
 
 test "an unquoted separator begins an alert if no Content-Length covers it" {
   expect subjects(stored("a", each("", length_field(5)), "text\n\n{separator}text\n")) == ["a", ""]
+}
+
+test "an archive that's cut short keeps each alert that began, and gives none a wrong time" {
+  // Each of these times would still be readable, as another time, if it lost its last bytes.
+  time = each(
+    "5 Jan 2027 08:40:00 +0530",
+    "5 Jan 2027 08:40:00 GMT+0530",
+    "5 Jul 2027 08:40:00 MET DST",
+    "Tue Jan 5 08:40:00 EST 2027",
+  )
+  newline = each("\n", "\r\n")
+  first = stored("a").replace("\n", newline)
+  fields = "{length_field(5)}Received: by mx;\n\t{time}\nDate: {time}\n"
+  file = first + stored("db12 is down", fields).replace("\n", newline)
+  whole = read_in_chunks(file, 64)
+  expect whole[1].date is not none and whole[1].route.size == 1
+
+  for size in first.size..=file.size {
+    alerts = read_in_chunks(file.bytes[..size], 64)
+    expect alerts[0] == whole[0] and alerts.size <= 2
+    if size >= first.size + separator.replace("\n", newline).size { expect alerts.size == 2 }
+    last = alerts.get(1) else continue
+    expect last.date is none or last.date == whole[1].date
+    expect last.route.is_empty() or last.route == whole[1].route
+    expect last.subject == "" or last.subject == whole[1].subject
+  }
+}
+
+test "an archive that's cut short keeps every whole line of its last header" {
+  header = "{separator}Subject: a\nReceived: by mx; 1 Jan 1970 00:01:00 +0000\n"
+  expect read_in_chunks(header + each("", "Dat", "Date: 1 Jan 1970 05:30:00 +05", "\nbod"), 64)
+    == [Alert { subject: "a", date: none, route: [Hop { host: "mx", stamp: stamp_at(60) }] }]
 }

@@ -4,6 +4,13 @@ import extra/mime
 import ./alert { Alert }
 import ./hops { Hop, Stamp }
 
+// A last line with no line ending may have been cut short, so it's left out. What remains of it
+// could still be readable and wrong, as +05 is for +0530.
+pub fn read_headers(message: [u8]) -> mime.Headers {
+  last_newline = message.find_last('\n') else -1
+  mime.Headers.parse(message[..last_newline + 1])
+}
+
 // Whether there's any field that `read_alert` uses.
 pub fn has_alert_field(headers: mime.Headers) -> Bool {
   ["date", "received", "subject"].any(name => headers.get(name) is not none)

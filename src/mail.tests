@@ -16,7 +16,7 @@ const message = """
   Received: by body; 1 Jan 1970 00:00:02 +0000
   """
 
-fn alert_of(bytes: [u8]) -> Alert { read_alert(mime.Headers.parse(bytes)) }
+fn alert_of(bytes: [u8]) -> Alert { read_alert(read_headers(bytes)) }
 
 test "hops are read from the bottom up, with their zones applied" {
   expect alert_of(message.replace("\n", each("\n", "\r\n"))) == Alert {
