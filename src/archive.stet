@@ -19,7 +19,9 @@ pub fn read<E>(next_chunk: fn() -> List<u8>? fails E) -> List<Alert> {
   var is_first = true, stated_end = 0
   while reader.next(() => next_chunk()) is some(message) {
     headers = mail.read_headers(message.bytes)
-    is_folder_data = is_first and message.is_folder_data()
+
+    // A sender can write the field that marks a folder's own data, but that data is never relayed.
+    is_folder_data = is_first and message.is_folder_data() and headers.get("received") is none
     is_first = false
 
     // Mutt and Dovecot give a body's length in place of quoting its From lines. So within that

@@ -141,3 +141,10 @@ test "an archive that's cut short keeps every whole line of its last header" {
   expect read_in_chunks(header + each("", "Dat", "Date: 1 Jan 1970 05:30:00 +05", "\nbod"), 64)
     == [Alert { subject: "a", date: none, route: [Hop { host: "mx", stamp: stamp_at(60) }] }]
 }
+
+test "an alert that came by mail isn't taken for the folder's own data" {
+  counters = "X-IMAP: 1799118000 0000000003\n"
+  hop = "Received: by mx; {each("5 Jan 2027 03:00:00 +0000", "soon")}\n"
+  expect subjects(stored("a", hop + counters) + stored("b")) == ["a", "b"]
+  expect subjects(stored("a", counters) + stored("b")) == ["b"]
+}
