@@ -5,6 +5,8 @@ fn find_at(date: Int?, seconds: [Int], tolerance: Tolerance) -> Finding {
 }
 
 fn between(start: Int?, end: Int?) -> Finding {
+  require if start is some(first) and end is some(last) { first <= last }
+
   :window(Window {
     start: start.map(second => Moment.from_seconds(second)),
     end: end.map(second => Moment.from_seconds(second)),
