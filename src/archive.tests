@@ -106,6 +106,12 @@ test "an unquoted From line in a body of the stated length doesn't begin an aler
   expect subjects("{first}{first}From \n".replace("\n", newline)) == ["a", "a", ""]
 }
 
+test "a message that's pasted into a body is an alert, and the rest of that body isn't" {
+  body = stored("pasted", length_field(5)) + "From 03:10:00 until 2000 requests had failed\ntext\n"
+  expect subjects(stored("a", "Content-Length:  {body.size} \n", body) + stored("b"))
+    == ["a", "pasted", "b"]
+}
+
 test "an unquoted separator begins an alert if no Content-Length covers it" {
   expect subjects(stored("a", each("", length_field(5)), "text\n\n{separator}text\n")) == ["a", ""]
 }

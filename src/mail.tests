@@ -48,7 +48,10 @@ test "comments and odd names don't hide a relay or its stamp" {
     "from by by mx; {one_minute_in}",
     "from a (signed by b; (nested) by c) by mx(Postfix); {one_minute_in}",
     "from a (\\) by b) by mx; {one_minute_in}",
+    "from a (\\() by mx; {one_minute_in}",
+    "from a (\\\\) by mx; {one_minute_in}",
     "from a by mx for <a;b@c>; {one_minute_in} (envelope-from a; b)",
+    "from a by mx (never; closed; {one_minute_in}",
     "from a by mx (never closed; {one_minute_in}",
   )
   expect read_received(value) == ("mx", stamp_at(60))
