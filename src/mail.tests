@@ -42,17 +42,19 @@ test "a stamp may be anywhere in the years 0 to 9999" {
 }
 
 test "comments and odd names don't hide a relay or its stamp" {
+  // The date's parser skips any word before a comma, so a weekday could hide a wrong cut.
+  time = each(one_minute_in, "1 Jan 1970 00:01:00 +0000")
   value = each(
-    "by mx;{one_minute_in}",
-    "FROM a BY mx; {one_minute_in}",
-    "from by by mx; {one_minute_in}",
-    "from a (signed by b; (nested) by c) by mx(Postfix); {one_minute_in}",
-    "from a (\\) by b) by mx; {one_minute_in}",
-    "from a (\\() by mx; {one_minute_in}",
-    "from a (\\\\) by mx; {one_minute_in}",
-    "from a by mx for <a;b@c>; {one_minute_in} (envelope-from a; b)",
-    "from a by mx (never; closed; {one_minute_in}",
-    "from a by mx (never closed; {one_minute_in}",
+    "by mx;{time}",
+    "FROM a BY mx; {time}",
+    "from by by mx; {time}",
+    "from a (signed by b; (nested) by c) by mx(Postfix); {time}",
+    "from a (\\) by b) by mx; {time}",
+    "from a (\\() by mx; {time}",
+    "from a (\\\\) by mx; {time}",
+    "from a by mx for <a;b@c>; {time} (envelope-from a; b)",
+    "from a by mx (never; closed; {time}",
+    "from a by mx (never closed; {time}",
   )
   expect read_received(value) == ("mx", stamp_at(60))
 }
