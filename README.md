@@ -41,10 +41,18 @@ The exit code is 0 if the timeline was printed, even with conflicts, 2 for a bad
 ## What's proved
 For any alerts, once their Dates and stamps have been read, and for any tolerance:
 - A hop is discarded exactly when it runs backward by more than the tolerance.
-- If the sender's clock and the trusted hops' clocks are within the tolerance, the alert isn't conflicting, and the time that it was really sent is in its window.
-- The alert could have been sent at any time in its window, so none could be narrower. A window never starts after it ends.
+- An alert's window comes from its own Date and trusted hops, at that tolerance, and holds exactly the times at which it could have been sent. So if those clocks are within the tolerance, the true time is in the window, and none could be narrower.
+- A window never starts after it ends.
+- An alert is conflicting exactly when no time fits. If every clock on its route is within the tolerance, it's on the timeline with its true time in its window, whichever hops are discarded.
+- A conflict names two of the alert's own readings that can't both be within the tolerance. They're the first trusted hop that clashes with anything before it, and the latest reading before that hop.
 - Every alert is either on the timeline or conflicting, and only once.
-- The timeline is in order of window start, and then of archive position.
+- The timeline is in order of window start, and then of archive position. Conflicting alerts are in archive order.
+
+The proofs begin with the list of alerts, and end with the timeline before it's written as text.
 
 ## What's only tested
-Splitting the archive into messages, reading their headers, the one line that passes an alert's trusted hops to the window's rule, which two stamps a conflict names, and the printed text. The whole command is also compared with a slow model that tries every second, and run on large archives.
+- **Splitting the archive into alerts,** so that none is lost or added on the way to that list. The tests have duplicates, deleted messages, From lines in bodies, true and false Content-Length fields, and a message that's cut short at each of its bytes. NOTES.md says where an mbox is ambiguous.
+- **Reading a header:** its Date, its subject, and each hop's host and stamp.
+- **Passing on the `--tolerance` option, and printing.** The command's whole output is compared with a slow model that tries every second, on generated archives and on every route of three hops from a few stamps.
+
+The built program is also run on large archives. The tolerance's range and each stamp's years are checked as they're read.
