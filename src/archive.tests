@@ -154,3 +154,8 @@ test "an alert that came by mail isn't taken for the folder's own data" {
   expect subjects(stored("a", hop + counters) + stored("b")) == ["a", "b"]
   expect subjects(stored("a", counters) + stored("b")) == ["b"]
 }
+
+test "an alert that was delivered locally isn't taken for the folder's own data" {
+  fields = "X-IMAP: 1799118000 0000000003\nDate: 5 Jan 2027 03:00:00 +0000\n"
+  expect subjects(stored("Disk full", fields) + stored("b")) == ["Disk full", "b"]
+}
