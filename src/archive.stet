@@ -19,9 +19,7 @@ pub fn read<E>(next_chunk: fn() -> List<u8>? fails E) -> List<Alert> {
   var is_first = true, stated_end = 0
   while reader.next(() => next_chunk()) is some(message) {
     headers = mail.read_headers(message.bytes)
-
-    // A sender can write the field that marks a folder's own data, but that data is never relayed.
-    is_folder_data = is_first and message.is_folder_data() and headers.get("received") is none
+    is_skipped = is_first and is_folder_data(message, headers)
     is_first = false
 
     // Mutt and Dovecot give a body's length in place of quoting its From lines. So within that
@@ -31,10 +29,17 @@ pub fn read<E>(next_chunk: fn() -> List<u8>? fails E) -> List<Alert> {
       stated_end = max(stated_end, reader.offset() + unread + max_blank_line_bytes)
     }
 
-    if not is_folder_data { alerts.push(mail.read_alert(headers)) }
+    if not is_skipped { alerts.push(mail.read_alert(headers)) }
   }
 
   alerts
+}
+
+// A sender can write the field that marks a folder's own data, so that field isn't enough.
+fn is_folder_data(message: mbox.Message, headers: mime.Headers) -> Bool {
+  message.is_folder_data()
+    and headers.get_text("subject") == "DON'T DELETE THIS MESSAGE -- FOLDER INTERNAL DATA"
+    and headers.get("received") is none
 }
 
 // Returns how much more body the Content-Length field promises than the message has.

@@ -151,8 +151,12 @@ test "an archive that's cut short keeps every whole line of its last header" {
 test "an alert that came by mail isn't taken for the folder's own data" {
   counters = "X-IMAP: 1799118000 0000000003\n"
   hop = "Received: by mx; {each("5 Jan 2027 03:00:00 +0000", "soon")}\n"
+  subject = "DON'T DELETE THIS MESSAGE -- FOLDER INTERNAL DATA"
   expect subjects(stored("a", hop + counters) + stored("b")) == ["a", "b"]
-  expect subjects(stored("a", counters) + stored("b")) == ["b"]
+  expect subjects(stored(subject, hop + counters) + stored("b")) == [subject, "b"]
+  expect subjects(stored(subject) + stored("b")) == [subject, "b"]
+  expect subjects((stored(subject, counters) + stored("b")).replace("\n", each("\n", "\r\n")))
+    == ["b"]
 }
 
 test "an alert that was delivered locally isn't taken for the folder's own data" {
