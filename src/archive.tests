@@ -163,3 +163,12 @@ test "an alert that was delivered locally isn't taken for the folder's own data"
   fields = "X-IMAP: 1799118000 0000000003\nDate: 5 Jan 2027 03:00:00 +0000\n"
   expect subjects(stored("Disk full", fields) + stored("b")) == ["Disk full", "b"]
 }
+
+// A relay that's given a message with its separator quotes that line, and adds its own field above.
+test "a quoted separator in a header costs the alert no hop and no Date" {
+  hop = "Received: by mx; 1 Jan 1970 00:01:00 +0000\n"
+  fields = each("{hop}>{separator}", ">>{separator}{hop}") + "Date: 1 Jan 1970 00:00:50 +0000\n"
+  expect read_in_chunks(stored("a", fields), 64) == [
+    Alert { subject: "a", date: stamp_at(50), route: [Hop { host: "mx", stamp: stamp_at(60) }] },
+  ]
+}
