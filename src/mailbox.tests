@@ -11,6 +11,8 @@ table Line        | text: Str {
   deleted         | "X-Status: D"
   folder_counters | "X-IMAP: 1799118000 0000000003"
   folder_base     | "X-IMAPbase: 1799118000 3"
+  quoted_from     | ">From root@db1 Tue Jan  5 03:12:20 2027"
+  requoted_from   | ">>From root Tue Jan  5 03:12:19 2027 remote from db1"
 }
 
 data Mail { header: List<Line> }
