@@ -46,5 +46,5 @@ fn is_folder_data(message: mbox.Message, headers: mime.Headers) -> Bool {
 fn unread_body_bytes(message: mbox.Message, headers: mime.Headers) -> Size? {
   field = try headers.get("content-length")
   length = try Size.of(try field.trim().parse_digits(10))
-  Size.of(length - (message.bytes.size - headers.raw.size))
+  Size.of(length - (message.bytes.size - mail.header_size(message.bytes)))
 }

@@ -4,11 +4,31 @@ import extra/mime
 import ./alert { Alert }
 import ./hops { Hop, Stamp }
 
+// Returns the size of the header's whole lines, with the blank line that ends them.
+pub fn header_size(message: [u8]) -> Size {
+  claim result <= message.size
+
+  var rest = message
+  while rest.cut('\n') is (line, some(after)) {
+    rest = after
+    if line is [] | ['\r'] { break }
+  }
+
+  message.size - rest.size
+}
+
 // A last line with no line ending may have been cut short, so it's left out. What remains of it
 // could still be readable and wrong, as +05 is for +0530.
 pub fn read_headers(message: [u8]) -> mime.Headers {
-  last_newline = message.find_last('\n') else -1
-  mime.Headers.parse(message[..last_newline + 1])
+  var header = List<u8>()
+  for line in message[..header_size(message)].split_inclusive('\n') {
+    // A separator from an earlier mailbox becomes a field of its own, as Postfix makes it.
+    // Otherwise it would end the header, or be read as more of the field above it.
+    if line.trim_start_chars(">").starts_with("From ") { header.extend("X-Mailbox-Line: ") }
+    header.extend(line)
+  }
+
+  mime.Headers.parse(header)
 }
 
 // Whether there's any field that `read_alert` uses.
