@@ -172,3 +172,8 @@ test "a quoted separator in a header costs the alert no hop and no Date" {
     Alert { subject: "a", date: stamp_at(50), route: [Hop { host: "mx", stamp: stamp_at(60) }] },
   ]
 }
+
+test "a false Content-Length doesn't hide an alert that has no Date, Received field or Subject" {
+  bare = "{separator}From: cron@example.com\n\nDisk full\n\n"
+  expect subjects(stored("a", length_field(9999)) + bare + stored("b")) == ["a", "", "b"]
+}
