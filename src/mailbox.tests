@@ -15,17 +15,48 @@ table Line        | text: Str {
   requoted_from   | ">>From root Tue Jan  5 03:12:19 2027 remote from db1"
 }
 
-data Mail { header: List<Line> }
+// The last two would be separators if they were left unquoted, with no length to cover them.
+table BodyLine | text: Str {
+  blank        | ""
+  words        | "Disk full"
+  quoted       | ">From here on"
+  prose        | "From 03:10:00 until 2000 requests had failed"
+  pasted       | "From root@db1 Tue Jan  5 03:12:20 2027"
+}
 
-fn archive_of(mails: [Mail]) -> Text {
-  var file = ""
-  for mail in mails {
-    file.add("From alerts@example.com Tue Jan  5 03:12:21 2027\n")
-    for line in mail.header { file.add("{line.text}\n") }
-    file.add("\nbody\n\n")
+// A false length passes that many later messages, and ends inside the next separator if there is
+// one. If it ended just where a message does, nothing could tell it from a true one.
+type Length = unstated | exact | too_long(passed: MessageCount, overshoot: Overshoot)
+type MessageCount = Int where 0 <= it <= 3
+type Overshoot = Int where 5 <= it <= 40
+
+data Mail { header: List<Line>, body: List<BodyLine>, length: Length }
+
+// `later` is the messages that come after this one, as they're stored.
+fn stored(mail: Mail, later: [Text], newline: Str) -> Text {
+  var body = ""
+  for line in mail.body {
+    // Mutt and Dovecot give the exact length in place of quoting.
+    if mail.length is not :exact and line is :quoted | :prose | :pasted { body.add(">") }
+    body.add(line.text + newline)
   }
 
-  file
+  length_field = match mail.length {
+    :unstated => ""
+    :exact => "Content-Length: {body.size}\n"
+    :too_long(passed, overshoot) =>
+      "Content-Length: {body.size + later.first_items(passed).join("").size + overshoot}\n"
+  }
+
+  header = "From alerts@example.com Tue Jan  5 03:12:21 2027\n{length_field}"
+    + mail.header.map(line => "{line.text}\n").join("")
+  "{header.replace("\n", newline)}{newline}{body}{newline}"
+}
+
+fn archive_of(mails: [Mail], newline: Str) -> Text {
+  var messages = List<Text>()
+  for mail in reverse mails { messages.insert(0, stored(mail, messages, newline)) }
+  messages.join("")
 }
 
 fn alert_of(mail: Mail) -> Alert {
@@ -36,7 +67,7 @@ fn alert_of(mail: Mail) -> Alert {
   }
 }
 
-test "each stored message is one alert, whatever is in its header" (mails: List<Mail>) {
-  var file: List<u8>? = archive_of(mails).replace("\n", each("\n", "\r\n")).into_bytes()
+test "each stored message is one alert, whatever is in it" (mails: List<Mail>) {
+  var file: List<u8>? = archive_of(mails, each("\n", "\r\n")).into_bytes()
   expect archive.read(() => file.take()) == mails.map(mail => alert_of(mail))
 }
