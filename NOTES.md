@@ -6,7 +6,7 @@
 3. **Do trusted hops that contradict each other make an alert conflicting?** Here they do, even if each one agrees with the Date. No time fits if a trusted stamp is more than twice the tolerance earlier than the Date, or than any trusted stamp before it.
 4. **Where does an alert without a readable Date go?** Hops only say how late it can have been sent, so its window has no start. It isn't conflicting, so it stays on the timeline, ahead of every window that has a start.
 5. **Is a Received field without a readable time a hop?** Here it isn't. It's listed as unreadable, and the hops on either side of it are compared with each other.
-6. **Is a separator line inside a body's Content-Length the start of an alert?** Mutt and Dovecot store bodies that way, but a sender can write that field too, and the bytes are the same. Here it is if a Date, Received or Subject field follows it, and otherwise it's more of the body. So no alert with one of those fields can be hidden, but a whole message that's pasted unquoted into a body shows as an alert of its own.
+6. **Is a separator line inside a body's Content-Length the start of an alert?** Mutt and Dovecot store bodies that way, but a sender can write that field too, and the bytes are the same. Here it is, unless the length ends where a message does and no Date, Received or Subject field follows the line. So no alert with one of those fields can be hidden, and one with none of them only by a length that guessed its size. But a whole message that's pasted unquoted into a body shows as an alert of its own.
 
 ## Rules that must always hold
 1. A hop is thrown out exactly when its stamp is earlier than the hop before it by more than the tolerance.
