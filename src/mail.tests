@@ -89,3 +89,13 @@ test "damaged mail is still read" (position: u16, new_byte: u8?) {
 }
 
 test "any Received value is read" (value: List<u8>) { _ = read_received(value) }
+
+test "a parenthesis in a name or an address neither hides a stamp nor replaces it" {
+  clauses = each(`from a by mx for <"a;("@b>`, "from a; {epoch} ( by mx")
+  expect read_received("{clauses}; {one_minute_in}").1 == stamp_at(60)
+}
+
+test "a time in a comment isn't a stamp" {
+  expect read_received("from a (b; {epoch}) by mx") == ("mx", none)
+  expect read_received("by mx (b; {epoch})") == ("mx", none)
+}
