@@ -99,3 +99,20 @@ test "a time in a comment isn't a stamp" {
   expect read_received("from a (b; {epoch}) by mx") == ("mx", none)
   expect read_received("by mx (b; {epoch})") == ("mx", none)
 }
+
+// What a sender can get into a Received field, ahead of the relay's stamp.
+table Fragment | text: Str {
+  word         | " a"
+  open         | "("
+  close        | ")"
+  escape       | "\\"
+  quote        | "\""
+  semicolon    | ";"
+  other_time   | "; 1 Jan 2020 00:00:00 +0000 "
+}
+
+test "nothing that comes before a stamp changes it" (fragments: List<Fragment>) {
+  clauses = fragments.map(fragment => fragment.text).join("")
+  comment = each("", " (UTC)", " (envelope-from a; (b) \\( c)")
+  expect read_received("{clauses}; {one_minute_in}{comment}").1 == stamp_at(60)
+}
