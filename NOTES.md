@@ -19,6 +19,7 @@
 ## Other rules
 - The first hop is never discarded, since the Date field isn't a hop.
 - A Date or a stamp is readable only if it's a mail date (RFC 5322 or an older form such as asctime's, with no fraction of a second) in a known zone, and falls in the years 0 to 9999 in UTC. A missing or ambiguous zone, such as IST, isn't guessed at.
+- A hop's stamp is what follows the last semicolon that isn't in a comment. A parenthesis that's never closed begins no comment.
 - A stamp is taken as exact, so the tolerance has to cover its rounding to a second or a minute.
 - Only Received fields are hops. X-Received fields and the date on the mbox's From line aren't used.
 - If a message has two Date fields, the first counts.

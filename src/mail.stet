@@ -57,9 +57,7 @@ pub fn read_alert(headers: mime.Headers) -> Alert {
 // returns the relay that wrote it, which may be empty, and its stamp.
 fn read_received(value: [u8]) -> (Text, Stamp?) {
   bare = blank_comments(value)
-
-  // A parenthesis that's never closed hides the semicolon, but the time may still be readable.
-  semicolon = bare.find_last(';') else value.find_last(';') else return (receiving_host(bare), none)
+  semicolon = bare.find_last(';') else return (receiving_host(bare), none)
   (receiving_host(bare[..semicolon]), read_stamp(value[semicolon + 1..]))
 }
 
@@ -82,14 +80,26 @@ fn receiving_host(clauses: [u8]) -> Text {
 }
 
 // Replaces every byte of a comment with a space. Comments nest, and may hold a semicolon or "by".
+// A parenthesis that's never closed begins none, or one in the sender's name could hide the stamp.
 fn blank_comments(value: [u8]) -> List<u8> {
-  var bare = copy value, depth = 0, is_escaped = false
+  var bare = copy value, open = List<Size>(), outermost = List<(Size, Size)>(), is_escaped = false
   for at, byte in value {
-    if byte == '(' and not is_escaped { depth += 1 }
-    if depth == 0 { continue }
-    bare[at] = ' '
-    if byte == ')' and not is_escaped { depth -= 1 }
-    is_escaped = byte == '\\' and not is_escaped
+    if byte == '(' and not is_escaped {
+      open.push(at)
+      bare[at] = ' '
+    } else if byte == ')' and not is_escaped and open.pop() is some(start) {
+      while outermost.last() is some((inner_start, _)) and inner_start > start {
+        _ = outermost.pop()
+      }
+
+      outermost.push((start, at))
+    }
+
+    is_escaped = byte == '\\' and not is_escaped and not open.is_empty()
+  }
+
+  for (start, end) in outermost {
+    for at in start..=end { bare[at] = ' ' }
   }
 
   bare
