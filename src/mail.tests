@@ -116,3 +116,8 @@ test "nothing that comes before a stamp changes it" (fragments: List<Fragment>) 
   comment = each("", " (UTC)", " (envelope-from a; (b) \\( c)")
   expect read_received("{clauses}; {one_minute_in}{comment}").1 == stamp_at(60)
 }
+
+test "a relay is named even if the sender gave no name, or the field has two semicolons" {
+  expect read_received("from (unknown [192.0.2.1]) by mx with smtp; {one_minute_in}").0 == "mx"
+  expect read_received("by mx; id 4F2; {one_minute_in}").0 == "mx"
+}
