@@ -121,3 +121,10 @@ test "a relay is named even if the sender gave no name, or the field has two sem
   expect read_received("from (unknown [192.0.2.1]) by mx with smtp; {one_minute_in}").0 == "mx"
   expect read_received("by mx; id 4F2; {one_minute_in}").0 == "mx"
 }
+
+test "a relay is named whatever clauses are around its own" {
+  name = each("", "a", "by", "from", "[192.0.2.1]", "a(")
+  sender = each("", "from {name} {each("", "(b by c) ")}")
+  rest = each("", " with smtp", "(Postfix)", "(never closed", "; id 4F2", " for <by@b>")
+  expect read_received("{sender}by mx{rest}{each("", "; soon", "; {one_minute_in}")}").0 == "mx"
+}
