@@ -70,13 +70,16 @@ fn read_stamp(value: [u8]) -> Stamp? {
 fn receiving_host(clauses: [u8]) -> Text {
   words = clauses.words().list()
 
-  // The sending host chooses the name after "from", and could call itself "by".
-  first = if words.first() is some(word) and word.equals_no_case_ascii("from") { 2 } else { 0 }
-  for at in first..words.size - 1 {
-    if words[at].equals_no_case_ascii("by") { return words[at + 1].utf8_lossy() }
-  }
+  // The sending host chooses the name after "from". It could call itself "by", or give no name.
+  has_sender = words.size >= 2 and words[0].equals_no_case_ascii("from")
+  past_sender = if has_sender { words[2..] } else { words[..] }
+  host = word_after_by(past_sender) else word_after_by(words) else return ""
+  host.cut(';').0.utf8_lossy()
+}
 
-  ""
+fn word_after_by(words: [[u8]]) -> [u8]? {
+  at = try words.find_where(word => word.equals_no_case_ascii("by"))
+  try words.get(at + 1)
 }
 
 // Replaces every byte of a comment with a space. Comments nest, and may hold a semicolon or "by".
