@@ -177,3 +177,8 @@ test "a false Content-Length doesn't hide an alert that has no Date, Received fi
   bare = "{separator}From: cron@example.com\n\nDisk full\n\n"
   expect subjects(stored("a", length_field(9999)) + bare + stored("b")) == ["a", "", "b"]
 }
+
+test "an archive that's cut in a field's second line doesn't give the time in its first" {
+  cut = "{separator}Subject: a\nDate: 5 Jan 2027 08:40:00 GMT\n +05"
+  expect read_in_chunks(cut, 64) == [Alert { subject: "a", date: none, route: [] }]
+}
