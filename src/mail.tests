@@ -128,3 +128,17 @@ test "a relay is named whatever clauses are around its own" {
   rest = each("", " with smtp", "(Postfix)", "(never closed", "; id 4F2", " for <by@b>")
   expect read_received("{sender}by mx{rest}{each("", "; soon", "; {one_minute_in}")}").0 == "mx"
 }
+
+// A cut just after a line ending is left out, since the header then looks whole.
+test "a header that's cut in the middle of a line gives no part of that line's field" {
+  time = each("5 Jan 2027 08:40:00 GMT +0530", "5 Jul 2027 08:40:00 MET DST")
+  field = each("Date: {time}", "Received: by mx; {time}", "Subject: db1 is not down")
+  newline = each("\n", "\r\n")
+  header = field.replace(" ", newline + each(" ", "\t")) + newline
+  whole = alert_of(header)
+  expect whole != alert_of("") and whole.unstamped_hosts.is_empty()
+
+  for size in 1..header.size {
+    if header[size - 1] != '\n' { expect alert_of(header.bytes[..size]) == alert_of("") }
+  }
+}
