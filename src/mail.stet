@@ -4,24 +4,31 @@ import extra/mime
 import ./alert { Alert }
 import ./hops { Hop, Stamp }
 
-// Returns the size of the header's whole lines, with the blank line that ends them.
+// Returns the size of the header, with the blank line that ends it.
 pub fn header_size(message: [u8]) -> Size {
   claim result <= message.size
 
   var rest = message
   while rest.cut('\n') is (line, some(after)) {
     rest = after
-    if line is [] | ['\r'] { break }
+    if line is [] | ['\r'] { return message.size - rest.size }
   }
 
-  message.size - rest.size
+  message.size
 }
 
-// A last line with no line ending may have been cut short, so it's left out. What remains of it
-// could still be readable and wrong, as +05 is for +0530.
 pub fn read_headers(message: [u8]) -> mime.Headers {
-  var header = List<u8>()
+  var header = List<u8>(), field_start = 0
   for line in message[..header_size(message)].split_inclusive('\n') {
+    if line is not [' ' | '\t', ..] { field_start = header.size }
+
+    // A last line with no line ending may have been cut short, so its whole field is left out.
+    // What remains of that could still be readable and wrong, as +05 is for +0530.
+    if not line.ends_with("\n") {
+      header.truncate(field_start)
+      break
+    }
+
     // A separator from an earlier mailbox becomes a field of its own, as Postfix makes it.
     // Otherwise it would end the header, or be read as more of the field above it.
     if line.trim_start_chars(">").starts_with("From ") { header.extend("X-Mailbox-Line: ") }
