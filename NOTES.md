@@ -25,7 +25,7 @@
 - If a message has two Date fields, the first counts.
 - Every message is an alert, even a duplicate or one that's flagged as deleted. The exception is the folder's own data that Dovecot and Alpine put first, which has no position. A message is taken for that only if it has their X-IMAP field, their subject and no Received field.
 - A message begins at a line that starts with "From " and has a time and a year, just an address, a dash or nothing. Any other line, such as "From root" or one that's quoted with ">", is part of the message before it.
-- A separator that was left in a header, as in ">From root …", is skipped.
+- A quoted separator in a header, as in ">From root …", is skipped.
 - An archive that's cut short is read as far as it goes, with no warning. A field whose last line has no line ending isn't read, since half of a time can look like another time.
 - Conflicting alerts are listed in archive order, each with the first contradiction along its route. If that hop clashes with several readings before it, the latest time is named.
 - Control characters in a subject or a host are printed as U+FFFD, and a tab as a space.

@@ -29,9 +29,12 @@ pub fn read_headers(message: [u8]) -> mime.Headers {
       break
     }
 
-    // A separator from an earlier mailbox becomes a field of its own, as Postfix makes it.
+    // A quoted separator from another mailbox becomes a field of its own, as Postfix makes it.
     // Otherwise it would end the header, or be read as more of the field above it.
-    if line.trim_start_chars(">").starts_with("From ") { header.extend("X-Mailbox-Line: ") }
+    if line.starts_with(">") and line.trim_start_chars(">").starts_with("From ") {
+      header.extend("X-Mailbox-Line: ")
+    }
+
     header.extend(line)
   }
 

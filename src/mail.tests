@@ -142,3 +142,7 @@ test "a header that's cut in the middle of a line gives no part of that line's f
     if header[size - 1] != '\n' { expect alert_of(header.bytes[..size]) == alert_of("") }
   }
 }
+
+test "a From line that isn't quoted doesn't join the next message's fields to a header" {
+  expect alert_of("Subject: a\nFrom root\nDate: {epoch}\n") == alert_of("Subject: a\n")
+}
