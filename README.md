@@ -34,9 +34,9 @@ The tolerance is how far a trusted clock may be from the true time. `#3` is the 
 
 - A hop is **discarded** if its stamp is earlier than the hop before it by more than the tolerance. A Received field without a readable time is **ignored**.
 - A **window** starts at the Date minus the tolerance, or at `(unknown)` if there's no readable Date. It ends at the earliest of the Date and the trusted stamps, plus the tolerance.
-- An alert is **conflicting** if no time fits its Date and its trusted hops. A larger tolerance may put it on the timeline.
+- An alert is **conflicting** if no time fits its Date and its trusted hops. A larger tolerance may put it on the timeline. It can also take an alert off, by trusting a hop that had been discarded.
 
-The exit code is 0 if the timeline was printed, even with conflicts, 2 for a bad option or an archive that can't be read, and 3 if output was lost. A million alerts take about 6 seconds and 330 MB. [NOTES.md](NOTES.md) has the choices that were made where the spec is silent.
+The exit code is 0 if the timeline was printed, even with conflicts, 2 for a bad option or an archive that can't be read, 3 if output was lost, and 141 if a pipe's reader went away, as with `| head`. A million alerts take about 6 seconds and 330 MB. [NOTES.md](NOTES.md) has the choices that were made where the spec is silent.
 
 ## What's proved
 For any alerts, once their Dates and stamps have been read, and for any tolerance:
@@ -51,7 +51,7 @@ For any alerts, once their Dates and stamps have been read, and for any toleranc
 The proofs begin with the list of alerts, and end with the timeline before it's written as text.
 
 ## What's only tested
-- **Splitting the archive into alerts,** so that none is lost or added on the way to that list. The tests have duplicates, deleted messages, From lines in bodies, true and false Content-Length fields, and a message that's cut short at each of its bytes. NOTES.md says where an mbox is ambiguous.
+- **Splitting the archive into alerts,** so that none is lost or added on the way to that list. Generated messages are stored and read back. The tests have duplicates, deleted messages, From lines in bodies, true and false Content-Length fields, and a message that's cut short at each of its bytes. NOTES.md says where an mbox is ambiguous.
 - **Reading a header:** its Date, its subject, and each hop's host and stamp.
 - **Passing on the `--tolerance` option, and printing.** The command's whole output is compared with a slow model that tries every second, on generated archives and on every route of three hops from a few stamps.
 
