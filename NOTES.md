@@ -1,26 +1,32 @@
 # Notes
 
 ## Open questions about the spec
-1. **How is a window worked out?** The spec gives no formula. Here, the tolerance is how far any trusted clock may be from the true time, the sender's included. An alert is sent at the time that its Date field was meant to record, and each hop takes any time from zero up. So a window runs from the Date minus the tolerance to the earliest of the Date and the trusted stamps plus the tolerance.
-2. **Is "the hop before it" the one just before, even if that was discarded?** Here it is. So if two relays in a row are equally slow, only the first is discarded, and the second may leave the alert conflicting. One relay that's far ahead does the same if two hops follow it: it's trusted, the good hop after it is discarded, and the next one conflicts with it. Comparing with the last trusted hop would keep such alerts on the timeline, but would discard hops that aren't earlier than the one just before.
-3. **Do trusted hops that contradict each other make an alert conflicting?** Here they do, even if each one agrees with the Date. No time fits if a trusted stamp is more than twice the tolerance earlier than the Date, or than any trusted stamp before it.
-4. **Where does an alert without a readable Date go?** Hops only say how late it can have been sent, so its window has no start. It isn't conflicting, so it stays on the timeline, ahead of every window that has a start.
-5. **Is a Received field without a readable time a hop?** Here it isn't. It's listed as unreadable, and the hops on either side of it are compared with each other.
-6. **Is a separator line inside a body's Content-Length the start of an alert?** Mutt and Dovecot store bodies that way, but a sender can write that field too, and the bytes are the same. Here it is, unless the length ends where a message does and no Date, Received or Subject field follows the line. So no alert with one of those fields can be hidden, and one with none of them only by a length that guessed its size. But a whole message that's pasted unquoted into a body shows as an alert of its own.
-7. **Should a damaged archive get a warning?** Here it gets none. One that's cut short is read as far as it goes, and if the cut falls between two lines of a field, the first part passes for the whole. A message whose separator is malformed, as "From root" is, or doesn't begin a line, becomes part of the message before it, so its alert is lost.
-8. **How much of a malformed header is read?** A line that isn't a field continues the field above it if the header goes on to end properly. Otherwise, or if it's the first line, it begins the body, and any Date or hops below it aren't seen. Reading up to the blank line instead would find those, but would take a body with no blank line before it for more of the header.
-9. **Should a stamp's precision count?** Here a stamp is taken as exact, so the tolerance has to cover its rounding to a second or a minute. One with a fraction of a second isn't a mail date, so its hop is listed as ignored, which can leave a window wider.
+1. **Does `with local-esmtp` say `with local`?** Here it doesn't: `local` has to be the whole word. Exim writes `local-esmtp`, `local-smtp` and `local-bsmtp` for some mail from its own machine, and then the user's name, such as root, is taken for the sender.
+2. **May a correction's length have spaces in it?** A quoted tolerance may, as in `-t "1m 30s"`. Here a length is one word, since spaces separate a line's words. So `1m 30s` makes a line bad, and `1m30s` doesn't.
 
 ## Rules that must always hold
 1. A hop is thrown out exactly when its stamp is earlier than the hop before it by more than the tolerance.
-2. If the trusted clocks are within the tolerance, the time that an alert really fired is inside its window.
+2. If the trusted clocks are within the tolerance once corrected, the time that an alert really fired is inside its window.
 3. A window is no wider than it has to be, and never starts after it ends.
 4. An alert is conflicting, and off the timeline, exactly when no time fits its Date and its trusted hops.
 5. No alert is lost or shown twice.
 6. Alerts are in order of window start, and then of archive position, so the same archive always prints the same timeline.
+7. Corrections give exactly the windows, discards, conflicts and order that the archive would give if those clocks had been right.
+8. Each reading is corrected at most once, by the line for its own host and period, whatever the order of the lines.
 
 ## Other rules
+### Windows and hops
+- The tolerance is how far any trusted clock may be from the true time, the sender's included, and a hop takes any time from zero up.
+- "The hop before it" is the one just before, even if that was discarded. So of two equally slow relays in a row, only the first is discarded, and a relay that's far ahead gets the good hop after it discarded.
+- No time fits if a trusted stamp is more than twice the tolerance earlier than the Date, or than any trusted stamp before it.
+- An alert without a readable Date stays on the timeline, ahead of every window that has a start.
+- A Received field without a readable time isn't a hop. The hops on either side of it are compared with each other.
+- A stamp is taken as exact, so the tolerance has to cover its rounding to a second or a minute.
 - The first hop is never discarded, since the Date field isn't a hop.
+- Conflicting alerts are listed in archive order, each with the first contradiction along its route. If that hop clashes with several readings before it, the latest time is named.
+- The tolerance has no default, and is from 0s to 10,000 years, which is more than any two stamps can differ by.
+
+### Reading the archive
 - A Date or a stamp is readable only if it's a mail date (RFC 5322 or an older form such as asctime's, with no fraction of a second) in a known zone, and falls in the years 0 to 9999 in UTC. A missing or unknown zone, such as IST, isn't guessed at. CST and the other US names mean the US zones, and BST is British.
 - A hop's stamp is what follows the last semicolon that isn't in a comment. A parenthesis that's never closed begins no comment.
 - Only Received fields are hops. X-Received fields and the date on the mbox's From line aren't used.
@@ -29,6 +35,25 @@
 - A message begins at a line that starts with "From " and has a time and a year, just an address, a dash or nothing. Any other line, such as "From root" or one that's quoted with ">", is part of the message before it.
 - A quoted separator in a header, as in ">From root …", is skipped.
 - A field whose last line has no line ending isn't read, since half of a time can look like another time.
-- Conflicting alerts are listed in archive order, each with the first contradiction along its route. If that hop clashes with several readings before it, the latest time is named.
-- Control characters in a subject or a host are printed as U+FFFD, and a tab as a space.
-- The tolerance has no default, and is from 0s to 10,000 years, which is more than any two stamps can differ by.
+- A separator inside a body's Content-Length begins an alert, unless the length ends where a message does and no Date, Received or Subject field follows the line. So a whole message that's pasted unquoted into a body shows as an alert of its own.
+- A damaged archive gets no warning. One that's cut short is read as far as it goes, and if the cut falls between two lines of a field, the first part passes for the whole. A message whose separator is malformed becomes part of the message before it.
+- A header's line that isn't a field continues the field above it if the header goes on to end properly. Otherwise, or if it's the first line, it begins the body, and any Date or hops below it aren't seen.
+
+### Names
+- A Date comes from the sender's clock. The sender is the name after "from" in the bottom Received field, stamped or not. If that field doesn't begin with "from", or the name is `localhost`, or it says `with local`, the sender is the field's own relay. Comments and case are ignored in deciding.
+- The sender has no name if there's no Received field, or if "from" is followed by nothing but the relay's own clause, as in `from (unknown) by mx`.
+- A `dated` row ends with the sender, if it has a name, even when the Date is unreadable.
+- Control characters in a subject or any host's name are printed as U+FFFD, and a tab as a space.
+
+### Corrections
+- A line is `HOST fast|slow LENGTH`, then optionally `from DATE TIME`, then optionally `until DATE TIME`. Its keywords are in lower case, its times are exactly YYYY-MM-DD HH:MM:SS in UTC, and it has to be UTF-8. Its length has a tolerance's range, so it may be 0s.
+- A line is skipped if it's blank or its first word starts with `#`, but it still counts in line numbers. A comment can't follow a correction.
+- `from` is included and `until` is excluded. Both are compared with what the clock read, before correction. Without them, a period runs from the start of the year 0 to the end of 9999.
+- A host matches by its whole name, ignoring ASCII case. Its Dates and its stamps are both corrected.
+- A reading that's moved outside the years 0 to 9999 is shown and treated like any other that's unreadable. Its line has still matched.
+- A line is bad if it's malformed, or its period is empty or overlaps an earlier line's for that host. Only the first is named, the archive isn't read, and the exit code is 2.
+- Each line that matches no readable Date or stamp gets a warning, with `--survey` too.
+
+### The survey
+- A step joins two neighbors among an alert's readable Date and stamps, after corrections, so it passes over an unreadable one. Discarded hops and conflicting alerts count. A step is left out if either host has no name, or both are the same, ignoring ASCII case.
+- A link is suspect if its least gap is further from zero than the tolerance. Links are in order of that distance, largest first, and then bytewise by their lower-case names, before control characters are replaced.
