@@ -4,6 +4,7 @@ import ./window { Finding }
 
 pub data Alert {
   subject: Text = "",
+  sender: Text = "",  // the host whose clock gave the Date, or blank if it has no name
   date: Stamp?,
   route: List<Hop>,                  // in the order that the alert traveled
   unstamped_hosts: List<Text> = [],  // relays whose Received field has no readable time

@@ -144,8 +144,14 @@ test "an archive that's cut short keeps each alert that began, and gives none a 
 
 test "an archive that's cut short keeps every whole line of its last header" {
   header = "{separator}Subject: a\nReceived: by mx; 1 Jan 1970 00:01:00 +0000\n"
-  expect read_in_chunks(header + each("", "Dat", "Date: 1 Jan 1970 05:30:00 +05", "\nbod"), 64)
-    == [Alert { subject: "a", date: none, route: [Hop { host: "mx", stamp: stamp_at(60) }] }]
+  expect read_in_chunks(header + each("", "Dat", "Date: 1 Jan 1970 05:30:00 +05", "\nbod"), 64) == [
+    Alert {
+      subject: "a",
+      sender: "mx",
+      date: none,
+      route: [Hop { host: "mx", stamp: stamp_at(60) }],
+    },
+  ]
 }
 
 test "an alert that came by mail isn't taken for the folder's own data" {
@@ -169,7 +175,12 @@ test "a quoted separator in a header costs the alert no hop and no Date" {
   hop = "Received: by mx; 1 Jan 1970 00:01:00 +0000\n"
   fields = each("{hop}>{separator}", ">>{separator}{hop}") + "Date: 1 Jan 1970 00:00:50 +0000\n"
   expect read_in_chunks(stored("a", fields), 64) == [
-    Alert { subject: "a", date: stamp_at(50), route: [Hop { host: "mx", stamp: stamp_at(60) }] },
+    Alert {
+      subject: "a",
+      sender: "mx",
+      date: stamp_at(50),
+      route: [Hop { host: "mx", stamp: stamp_at(60) }],
+    },
   ]
 }
 

@@ -50,13 +50,15 @@ pub fn read_alert(headers: mime.Headers) -> Alert {
   var route = List<Hop>(), unstamped_hosts = List<Text>()
 
   // Each relay puts its field on top, so the last one is the first hop.
-  for field in reverse headers.get_all("received") {
+  fields = headers.get_all("received")
+  for field in reverse fields {
     (host, found) = read_received(field)
     if found is some(stamp) { route.push(Hop { host, stamp }) } else { unstamped_hosts.push(host) }
   }
 
   Alert {
     subject: headers.get_text("subject") else "",
+    sender: if fields.last() is some(first_hop) { read_sender(first_hop) } else { "" },
     date: if headers.get("date") is some(value) { read_stamp(value) } else { none },
     route,
     unstamped_hosts,
@@ -69,6 +71,33 @@ fn read_received(value: [u8]) -> (Text, Stamp?) {
   bare = blank_comments(value)
   semicolon = bare.find_last(';') else return (receiving_host(bare), none)
   (receiving_host(bare[..semicolon]), read_stamp(value[semicolon + 1..]))
+}
+
+// Returns the host that an alert came from, which may be empty, given its first hop's field.
+fn read_sender(value: [u8]) -> Text {
+  bare = blank_comments(value)
+  clauses = bare.cut_last(';').0
+  words = clauses.words().map(word => word.cut(';').0)
+  if not has_word(words, 0, "from") or has_word(words, 1, "localhost") or says_with_local(words) {
+    return receiving_host(clauses)
+  }
+
+  // If the sender gave no name, the relay's own clause comes next. But it could call itself "by".
+  name = words.get(1) else return ""
+  if has_word(words, 1, "by") and word_after_by(words[2..]) is none { return "" }
+  name.utf8_lossy()
+}
+
+fn says_with_local(words: [[u8]]) -> Bool {
+  for at in 0..words.size {
+    if has_word(words, at, "with") and has_word(words, at + 1, "local") { return true }
+  }
+
+  false
+}
+
+fn has_word(words: [[u8]], at: Int, expected: Str) -> Bool {
+  words.get(at) is some(word) and word.equals_no_case_ascii(expected)
 }
 
 // A time with no known zone could be off by many hours, so it isn't guessed at.

@@ -21,6 +21,7 @@ fn alert_of(bytes: [u8]) -> Alert { read_alert(read_headers(bytes)) }
 test "hops are read from the bottom up, with their zones applied" {
   expect alert_of(message.replace("\n", each("\n", "\r\n"))) == Alert {
     subject: "Café is down",
+    sender: "relay",
     date: stamp_at(10),
     route: [Hop { host: "relay", stamp: stamp_at(20) }, Hop { host: "inbox", stamp: stamp_at(30) }],
     unstamped_hosts: ["scanner"],
@@ -88,7 +89,10 @@ test "damaged mail is still read" (position: u16, new_byte: u8?) {
   _ = alert_of(bytes)
 }
 
-test "any Received value is read" (value: List<u8>) { _ = read_received(value) }
+test "any Received value is read" (value: List<u8>) {
+  _ = read_received(value)
+  _ = read_sender(value)
+}
 
 test "a parenthesis in a name or an address neither hides a stamp nor replaces it" {
   clauses = each(`from a by mx for <"a;("@b>`, "from a; {epoch} ( by mx")
@@ -145,4 +149,55 @@ test "a header that's cut in the middle of a line gives no part of that line's f
 
 test "a From line that isn't quoted doesn't join the next message's fields to a header" {
   expect alert_of("Subject: a\nFrom root\nDate: {epoch}\n") == alert_of("Subject: a\n")
+}
+
+// Only the bottom field counts, whether or not it has a stamp.
+fn sender_of(clauses: Str) -> Text {
+  stamp = each("", "; soon", "; {epoch}", "; {epoch} (with local)")
+  alert_of("Received: from other by inbox with local; {epoch}\nReceived: {clauses}{stamp}\n").sender
+}
+
+test "the sender is the name after from" {
+  clauses = each(
+    "from Web1 by mx",
+    "FROM Web1",
+    "(a comment) from (another)Web1(localhost [127.0.0.1])\n\tby mx",
+    "from Web1 by mx (with local)",
+    "from Web1 by local with smtp",
+    "from Web1 by localhost with localhost",
+    "from Web1 by mx with local-esmtp",
+    "from Web1; by mx; id 4F2",
+  )
+  expect sender_of(clauses) == "Web1"
+}
+
+test "a sender's name may look like something else" {
+  name = each("by", "from", "with", "local", "localhost.example.com", "[127.0.0.1]")
+  expect sender_of("from {name} by mx") == name
+}
+
+test "an alert that began on its first relay has that relay as its sender" {
+  clauses = each(
+    "by Mx",
+    "by Mx (Postfix, from userid 0)",
+    "(from root@localhost) by Mx",
+    "by Mx from web1",
+    "fromage web1 by Mx",
+    "from LocalHost (web1 [192.0.2.1]) by Mx",
+    "from root by Mx with local (Exim 4.96)",
+    "from root by Mx WITH (a comment)\n LOCAL id 4F2",
+    "from (unknown) by Mx with local",
+  )
+  expect sender_of(clauses) == "Mx"
+}
+
+test "a sender may have no name" {
+  clauses = each(
+    "from (unknown [192.0.2.9]) by mx",
+    "from BY mx with smtp",
+    "from",
+    "from localhost",
+    "(qmail 7 invoked by uid 0)",
+  )
+  expect sender_of(clauses) == ""
 }

@@ -62,6 +62,7 @@ fn archive_of(mails: [Mail], newline: Str) -> Text {
 fn alert_of(mail: Mail) -> Alert {
   Alert {
     subject: if mail.header.has(:subject) { "Disk full" } else { "" },
+    sender: if mail.header.has(:received) { "relay" } else { "" },
     date: if mail.header.has(:date) { stamp_at(10) } else { none },
     route: route_of(List.filled(mail.header.count(line => line == :received), 20)),
   }

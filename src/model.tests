@@ -77,7 +77,10 @@ fn window_end(second: Int) -> Text {
 // Returns an alert's title and the rows below it, except for a conflict.
 fn description(index: Int, mail: Mail, readings: [Reading]) -> Text {
   dated = if mail.date is some(second) { clock(second) } else { "(no readable Date)" }
-  var text = "#{index + 1}  {subject_of(index)}\n    dated      {dated}\n"
+
+  // No field begins with "from", so the sender is the first relay.
+  sender = if mail.stamps.is_empty() { "" } else { "  {host_of(index, 0)}" }
+  var text = "#{index + 1}  {subject_of(index)}\n    dated      {dated}{sender}\n"
   for reading in readings {
     hop = "{clock(reading.second)}  {reading.host}"
     text.add(match reading.backward_by {

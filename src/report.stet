@@ -35,8 +35,9 @@ fn title(index: Size, alert: Alert) -> Text {
 
 // Lists the alert's Date and then its hops, in the order that it traveled.
 fn evidence(alert: Alert, tolerance: Tolerance) -> Text {
-  var rows =
-    row("dated", if alert.date is some(date) { format_time(date) } else { "(no readable Date)" })
+  var dated = if alert.date is some(date) { format_time(date) } else { "(no readable Date)" }
+  if not alert.sender.is_blank() { dated.add("  {host_name(alert.sender)}") }
+  var rows = row("dated", dated)
   for at, hop in alert.route {
     details = "{format_time(hop.stamp)}  {host_name(hop.host)}"
     if hops.is_discarded(alert.route, at, tolerance) {

@@ -42,7 +42,8 @@ test "each alert shows its window or its conflict, and what became of each hop" 
 test "a subject or a host can't add a line or an escape" (text: Text) {
   hostile = "{text}\n\r\u{1b}[2J"
   route = [Hop { host: hostile, stamp: stamp_at(0) }]
-  printed = text_of([Alert { subject: hostile, date: none, route, unstamped_hosts: [hostile] }], 0s)
+  alert = Alert { subject: hostile, sender: hostile, date: none, route, unstamped_hosts: [hostile] }
+  printed = text_of([alert], 0s)
   expect printed.count("\n") == 6
   expect printed.chars.all(c => c == '\n' or not c.is_unsafe_to_print())
 }
