@@ -2,7 +2,9 @@
 import time
 
 // Mail dates have four-digit years.
-pub type Stamp = Moment where time.min_millis * 1000 <= it.micros() <= time.max_millis * 1000
+pub const start_of_year_0 = Moment.from_ms(time.min_millis)
+pub const start_of_year_10000 = Moment.from_ms(time.max_millis + 1)
+pub type Stamp = Moment where start_of_year_0 <= it < start_of_year_10000
 
 // No two stamps are further apart than this, and a Moment has room for a stamp plus or minus it.
 const ten_thousand_years = 3_652_425 * 24h
