@@ -1,14 +1,19 @@
 // What the timeline needs to know about one message.
-import ./hops { Hop, Stamp, Tolerance }
+import ./hops { Hop, Skew, Stamp, Tolerance }
 import ./window { Finding }
 
 pub data Alert {
   subject: Text = "",
   sender: Text = "",  // the host whose clock gave the Date, or blank if it has no name
   date: Stamp?,
-  route: List<Hop>,                  // in the order that the alert traveled
-  unstamped_hosts: List<Text> = [],  // relays whose Received field has no readable time
+  date_skew: Skew? = none,          // what the Date has been corrected for
+  route: List<Hop>,                 // in the order that the alert traveled
+  unstamped: List<Unstamped> = [],  // in that order too
 }
+
+// A relay whose Received field has no readable time. `hops_before` counts the hops ahead of it,
+// before any correction.
+pub data Unstamped { host: Text, hops_before: Size }
 
 pub fn Alert.finding(self, tolerance: Tolerance) -> Finding {
   spec kept = hops.without_backward_hops(@route, tolerance)

@@ -1,10 +1,5 @@
 // Which clocks were wrong, when, and by how much.
-import ./hops { Stamp, Tolerance }
-
-pub type Direction = fast | slow
-
-// How wrong a clock was.
-pub data Skew { direction: Direction, length: Tolerance }
+import ./hops { Skew, Stamp }
 
 // Times as the wrong clock read them. `from` is included, and `until` is excluded.
 pub data Period { from: Moment, until: Moment } where from < until

@@ -1,8 +1,8 @@
 // Reads the file that --clocks names.
 import cli
 import time
-import ./clocks { Clocks, Correction, Direction, Period, Skew }
-import ./hops { Tolerance }
+import ./clocks { Clocks, Correction, Period }
+import ./hops { Direction, Skew, Tolerance }
 
 pub table Problem | message: Str {
   not_utf8        | "it isn't UTF-8"

@@ -13,8 +13,17 @@ const ten_thousand_years = 3_652_425 * 24h
 pub type Tolerance = Duration
   where 0s <= it <= ten_thousand_years, "must be from 0s to 10,000 years"
 
-// A relay, and the time by its own clock when it received the alert.
-pub data Hop { host: Text, stamp: Stamp }
+// How wrong a clock is known to have been.
+pub data Skew { direction: Direction, length: Tolerance }
+pub type Direction = fast | slow
+
+pub fn Skew.ahead_by(self) -> Duration {
+  if @direction is :fast { @length } else { -@length }
+}
+
+// A relay, and the time by its own clock when it received the alert. If there's a skew, the stamp
+// has been corrected for it.
+pub data Hop { host: Text, stamp: Stamp, skew: Skew? = none }
 
 // `route` is in the order that the alert traveled. The hop before counts even if it's discarded.
 pub fn is_discarded(route: [Hop], at: Size, tolerance: Tolerance) -> Bool {

@@ -1,7 +1,7 @@
 // Reads an alert from a message's header. Whatever the bytes are, they make an alert.
 import zone
 import extra/mime
-import ./alert { Alert }
+import ./alert { Alert, Unstamped }
 import ./hops { Hop, Stamp }
 
 // Returns the size of the header, with the blank line that ends it.
@@ -47,13 +47,16 @@ pub fn has_alert_field(headers: mime.Headers) -> Bool {
 }
 
 pub fn read_alert(headers: mime.Headers) -> Alert {
-  var route = List<Hop>(), unstamped_hosts = List<Text>()
+  var route = List<Hop>(), unstamped = List<Unstamped>()
 
   // Each relay puts its field on top, so the last one is the first hop.
   fields = headers.get_all("received")
   for field in reverse fields {
     (host, found) = read_received(field)
-    if found is some(stamp) { route.push(Hop { host, stamp }) } else { unstamped_hosts.push(host) }
+    match found {
+      some(stamp) => route.push(Hop { host, stamp })
+      none => unstamped.push(Unstamped { host, hops_before: route.size })
+    }
   }
 
   Alert {
@@ -61,7 +64,7 @@ pub fn read_alert(headers: mime.Headers) -> Alert {
     sender: if fields.last() is some(first_hop) { read_sender(first_hop) } else { "" },
     date: if headers.get("date") is some(value) { read_stamp(value) } else { none },
     route,
-    unstamped_hosts,
+    unstamped,
   }
 }
 

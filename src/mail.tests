@@ -24,7 +24,7 @@ test "hops are read from the bottom up, with their zones applied" {
     sender: "relay",
     date: stamp_at(10),
     route: [Hop { host: "relay", stamp: stamp_at(20) }, Hop { host: "inbox", stamp: stamp_at(30) }],
-    unstamped_hosts: ["scanner"],
+    unstamped: [Unstamped { host: "scanner", hops_before: 1 }],
   }
 }
 
@@ -140,7 +140,7 @@ test "a header that's cut in the middle of a line gives no part of that line's f
   newline = each("\n", "\r\n")
   header = field.replace(" ", newline + each(" ", "\t")) + newline
   whole = alert_of(header)
-  expect whole != alert_of("") and whole.unstamped_hosts.is_empty()
+  expect whole != alert_of("") and whole.unstamped.is_empty()
 
   for size in 1..header.size {
     if header[size - 1] != '\n' { expect alert_of(header.bytes[..size]) == alert_of("") }

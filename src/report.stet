@@ -48,8 +48,8 @@ fn evidence(alert: Alert, tolerance: Tolerance) -> Text {
     }
   }
 
-  for host in alert.unstamped_hosts {
-    rows.add(row("ignored", "(no readable stamp)  {host_name(host)}"))
+  for field in alert.unstamped {
+    rows.add(row("ignored", "(no readable stamp)  {host_name(field.host)}"))
   }
 
   rows

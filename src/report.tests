@@ -1,3 +1,4 @@
+import ./alert { Unstamped }
 import ./helpers { route_of, stamp_at }
 import ./hops { Hop, Stamp }
 
@@ -13,7 +14,11 @@ test "each alert shows its window or its conflict, and what became of each hop" 
   alerts = [
     Alert { subject: "Disk full", date: stamp_at(60), route: route_of([55, 0, 70]) },
     Alert { subject: "Link down", date: stamp_at(60), route: route_of([39]) },
-    Alert { date: none, route: route_of([30]), unstamped_hosts: [""] },
+    Alert {
+      date: none,
+      route: route_of([30]),
+      unstamped: [Unstamped { host: "", hops_before: 0 }],
+    },
   ]
   expect text_of(alerts, 10s) == """
     Timeline: 2 alerts (times in UTC, tolerance 10s)
@@ -42,8 +47,8 @@ test "each alert shows its window or its conflict, and what became of each hop" 
 test "a subject or a host can't add a line or an escape" (text: Text) {
   hostile = "{text}\n\r\u{1b}[2J"
   route = [Hop { host: hostile, stamp: stamp_at(0) }]
-  alert = Alert { subject: hostile, sender: hostile, date: none, route, unstamped_hosts: [hostile] }
-  printed = text_of([alert], 0s)
+  unstamped = [Unstamped { host: hostile, hops_before: 0 }]
+  printed = text_of([Alert { subject: hostile, sender: hostile, date: none, route, unstamped }], 0s)
   expect printed.count("\n") == 6
   expect printed.chars.all(c => c == '\n' or not c.is_unsafe_to_print())
 }
