@@ -4,7 +4,7 @@ import ./clocks { Clocks }
 import ./hops { Hop, Skew, Stamp }
 
 // `as_read` hasn't been corrected yet.
-pub fn corrected(as_read: Alert, clocks: Clocks) -> Alert {
+pub fn corrected(take as_read: Alert, clocks: Clocks) -> Alert {
   var date = as_read.date, date_skew: Skew? = none
   if as_read.date is some(stamp) {
     date_skew = clocks.find(as_read.sender, stamp)?.skew

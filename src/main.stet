@@ -1,4 +1,4 @@
-// pager-timeline --tolerance DURATION [ARCHIVE]
+// pager-timeline --tolerance DURATION [--clocks FILE] [ARCHIVE]
 must only panic explicitly
 
 import cli
@@ -6,6 +6,9 @@ import io
 import system
 import ./alert { Alert }
 import ./archive
+import ./clocks { Clocks }
+import ./clocks_file { BadLine }
+import ./correct
 import ./hops { Tolerance }
 import ./report
 
@@ -13,9 +16,15 @@ import ./report
 data Options {
   archive: cli.FileOrDash?,  // an mbox file, or else standard input
   tolerance: Tolerance,      // how far a clock may be from the true time, such as 30s or 2m
+  clocks: cli.File?,         // corrections, one per line, such as: db1 slow 10m
 }
 
 Options is cli.Cli { archive as "ARCHIVE", tolerance as "-t --tolerance" }
+
+fn read_clocks(path: Path?) -> Clocks {
+  file = path else return Clocks.new()
+  clocks_file.parse(io.reader(file).read_all())
+}
 
 fn read_archive(path: Path?) -> List<Alert> {
   var input = io.reader_or_stdin(path)
@@ -24,8 +33,21 @@ fn read_archive(path: Path?) -> List<Alert> {
 
 fn main() -> u8 {
   options = cli.read<Options>("pager-timeline") catch e { return cli.report(e) }
-  alerts = read_archive(options.archive?.path()) catch e {
+  known = read_clocks(options.clocks?.path()) catch e {
+    message = match e {
+      BadLine(bad) => "line {bad.line} of the clocks file: {bad.problem.message}"
+      io.Error(reason) => "{reason}"
+    }
+
+    return io.report(2, "pager-timeline: {system.unquoted_line(message)}")
+  }
+
+  var alerts = read_archive(options.archive?.path()) catch e {
     return io.report(2, "pager-timeline: {system.unquoted_line("{e}")}")
+  }
+
+  if options.clocks is not none {
+    for edit alert in alerts { alert = correct.corrected(alert, known) }
   }
 
   io.with_stdout(add => report.write(alerts, options.tolerance, add)) catch e {

@@ -2,7 +2,7 @@
 import printf
 import time
 import ./alert { Alert }
-import ./hops { Tolerance }
+import ./hops { Skew, Stamp, Tolerance }
 import ./timeline
 import ./window { Conflict, Window }
 
@@ -37,9 +37,11 @@ fn title(index: Size, alert: Alert) -> Text {
 fn evidence(alert: Alert, tolerance: Tolerance) -> Text {
   var dated = if alert.date is some(date) { format_time(date) } else { "(no readable Date)" }
   if not alert.sender.is_blank() { dated.add("  {host_name(alert.sender)}") }
+  if alert.date is some(date) { dated.add(correction_note(date, alert.date_skew)) }
   var rows = row("dated", dated)
   for at, hop in alert.route {
-    details = "{format_time(hop.stamp)}  {host_name(hop.host)}"
+    details =
+      "{format_time(hop.stamp)}  {host_name(hop.host)}{correction_note(hop.stamp, hop.skew)}"
     if hops.is_discarded(alert.route, at, tolerance) {
       gap = time.format_duration(alert.route[at - 1].stamp - hop.stamp)
       rows.add(row("discarded", "{details}  ({gap} before the previous hop)"))
@@ -53,6 +55,13 @@ fn evidence(alert: Alert, tolerance: Tolerance) -> Text {
   }
 
   rows
+}
+
+// Says what the clock read, if `stamp` is a corrected time.
+fn correction_note(stamp: Stamp, corrected_for: Skew?) -> Text {
+  skew = corrected_for else return ""
+  "  (read {format_time(stamp + skew.ahead_by())}, "
+    + "{time.format_duration(skew.length)} {skew.direction.name})"
 }
 
 fn row(label: Str, details: Str) -> Text { "    {label.pad_end(9)}  {details}\n" }

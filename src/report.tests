@@ -1,6 +1,6 @@
 import ./alert { Unstamped }
 import ./helpers { route_of, stamp_at }
-import ./hops { Hop, Stamp }
+import ./hops { Hop }
 
 fn text_of(alerts: [Alert], tolerance: Tolerance) -> Text {
   var bytes = List<u8>()
@@ -70,4 +70,17 @@ test "a window's ends are never rounded or clamped" {
 test "a hop can run backward by thousands of years" {
   alert = Alert { date: none, route: route_of([60_000_000 * 3600, 0]) }
   expect text_of([alert], 0s).contains("(60000000h0m0s before the previous hop)")
+}
+
+test "a correction's note keeps its fraction, and its direction even at 0s" {
+  expect correction_note(stamp_at(60), Skew { direction: :slow, length: 500ms })
+    == "  (read 1970-01-01 00:00:59.5, 500ms slow)"
+  expect correction_note(stamp_at(60), Skew { direction: :slow, length: 0s })
+    == "  (read 1970-01-01 00:01:00, 0s slow)"
+}
+
+test "a Date that was moved out of range has no note" {
+  date_skew = Skew { direction: :fast, length: 80_000_000h }
+  expect evidence(Alert { sender: "db1", date: none, date_skew, route: [] }, 0s)
+    == "    dated      (no readable Date)  db1\n"
 }

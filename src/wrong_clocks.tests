@@ -9,10 +9,13 @@ fn archive_of(headers: Str) -> Text {
     .join("")
 }
 
-fn expect_run(options: Str, archive: Str, expected: CommandResult) {
-  scenarios.run(main.main, autostart: false, files: [("a.mbox", archive)], () => {
-    expect run_command("-t 30s {options} a.mbox") == expected
-  })
+fn expect_run(options: Str, archive: Str, expected: CommandResult, clocks: Str = "") {
+  scenarios.run(
+    main.main,
+    autostart: false,
+    files: [("a.mbox", archive), ("clocks", clocks)],
+    () => { expect run_command("-t 30s {options} a.mbox") == expected },
+  )
 }
 
 test "a dated row ends with the sender, if it has a name" with scenarios {
@@ -79,4 +82,127 @@ test "a dated row ends with the sender, if it has a name" with scenarios {
 
     """
   expect_run("", archive, CommandResult { stdout })
+}
+
+const three_wrong_clocks = archive_of("""
+  Received: from relay by inbox; Tue, 5 Jan 2027 03:12:02 +0000
+  Received: from web1 by relay; Tue, 5 Jan 2027 03:12:01 +0000
+  Date: Tue, 5 Jan 2027 03:14:00 +0000
+  Subject: Checkout is returning 500s
+
+  Received: from filter by inbox; Tue, 5 Jan 2027 03:13:04 +0000
+  Received: from relay by filter; Tue, 5 Jan 2027 04:13:03 +0000
+  Received: from db1 by relay; Tue, 5 Jan 2027 03:13:02 +0000
+  Received: by db1 (Postfix, from userid 0); Tue, 5 Jan 2027 03:03:00 +0000
+  Date: Tue, 5 Jan 2027 03:03:00 +0000
+  Subject: Disk full
+
+  Received: from Relay by inbox; Tue, 5 Jan 2027 03:11:35 +0000
+  Received: from WEB1 by Relay; Tue, 5 Jan 2027 03:11:05 +0000
+  Date: Mon, 4 Jan 2027 19:13:00 -0800
+  Subject: Checkout is slow
+  """)
+
+test "corrected clocks put the alerts in their true order" with scenarios {
+  clocks = "# from the survey\nweb1 fast 2m\n\nDB1\tslow\t10m\nfilter  fast  1h\n"
+  stdout = """
+    Timeline: 3 alerts (times in UTC, tolerance 30s)
+
+    2027-01-05 03:10:30 to 2027-01-05 03:11:30  #3  Checkout is slow
+        dated      2027-01-05 03:11:00  WEB1  (read 2027-01-05 03:13:00, 2m0s fast)
+        trusted    2027-01-05 03:11:05  Relay
+        trusted    2027-01-05 03:11:35  inbox
+
+    2027-01-05 03:11:30 to 2027-01-05 03:12:30  #1  Checkout is returning 500s
+        dated      2027-01-05 03:12:00  web1  (read 2027-01-05 03:14:00, 2m0s fast)
+        trusted    2027-01-05 03:12:01  relay
+        trusted    2027-01-05 03:12:02  inbox
+
+    2027-01-05 03:12:30 to 2027-01-05 03:13:30  #2  Disk full
+        dated      2027-01-05 03:13:00  db1  (read 2027-01-05 03:03:00, 10m0s slow)
+        trusted    2027-01-05 03:13:00  db1  (read 2027-01-05 03:03:00, 10m0s slow)
+        trusted    2027-01-05 03:13:02  relay
+        trusted    2027-01-05 03:13:03  filter  (read 2027-01-05 04:13:03, 1h0m0s fast)
+        trusted    2027-01-05 03:13:04  inbox
+
+    """
+  expect_run("--clocks clocks", three_wrong_clocks, CommandResult { stdout }, clocks)
+}
+
+test "a correction can discard a hop, cause a conflict or make a stamp unreadable" with scenarios {
+  archive = archive_of("""
+    Received: from filter by inbox; Tue, 5 Jan 2027 03:10:03 +0000
+    Received: from relay by filter; Tue, 5 Jan 2027 03:10:02 +0000
+    Received: from web1 by relay; Tue, 5 Jan 2027 03:10:01 +0000
+    Date: Tue, 5 Jan 2027 03:10:00 +0000
+    Subject: Now discarded
+
+    Received: from web1 by filter; Tue, 5 Jan 2027 03:20:01 +0000
+    Date: Tue, 5 Jan 2027 03:20:00 +0000
+    Subject: Now conflicting
+
+    Received: from relay by inbox; Tue, 5 Jan 2027 03:30:02 +0000
+    Received: from odd by relay; soon
+    Received: from web1 by odd; Tue, 5 Jan 2027 03:30:01 +0000
+    Date: Tue, 5 Jan 2027 03:30:00 +0000
+    Subject: Out of range
+    """)
+  clocks = "filter fast 5m\nodd slow 80000000h\n"
+  stdout = """
+    Timeline: 2 alerts (times in UTC, tolerance 30s)
+
+    2027-01-05 03:09:30 to 2027-01-05 03:10:30  #1  Now discarded
+        dated      2027-01-05 03:10:00  web1
+        trusted    2027-01-05 03:10:01  relay
+        discarded  2027-01-05 03:05:02  filter  (read 2027-01-05 03:10:02, 5m0s fast)  (4m59s before the previous hop)
+        trusted    2027-01-05 03:10:03  inbox
+
+    2027-01-05 03:29:30 to 2027-01-05 03:30:30  #3  Out of range
+        dated      2027-01-05 03:30:00  web1
+        trusted    2027-01-05 03:30:02  inbox
+        ignored    (no readable stamp)  odd
+        ignored    (no readable stamp)  relay
+
+    Conflicting: 1 alert (not on the timeline)
+
+    #2  Now conflicting
+        dated      2027-01-05 03:20:00  web1
+        trusted    2027-01-05 03:15:01  filter  (read 2027-01-05 03:20:01, 5m0s fast)
+        conflict   the trail goes back from 2027-01-05 03:20:00 to 2027-01-05 03:15:01, by more than twice the tolerance
+
+    """
+  expect_run("--clocks clocks", archive, CommandResult { stdout }, clocks)
+}
+
+const one_alert = archive_of("""
+  Received: from db1 by relay; Tue, 5 Jan 2027 03:00:01 +0000
+  Date: Tue, 5 Jan 2027 03:00:00 +0000
+  Subject: One
+  """)
+
+fn refusal(message: Str) -> CommandResult {
+  CommandResult { exit_code: 2, stderr: "pager-timeline: {message}\n" }
+}
+
+test "an overlap is named ahead of a later line that's malformed" with scenarios {
+  clocks = """
+    # overlapping by a second
+    db1 fast 2m until 2027-01-05 03:40:01
+    relay slow 1m
+    DB1 slow 1m from 2027-01-05 03:40:00
+    web1 late 1m
+
+    """
+  message = "line 4 of the clocks file: its period overlaps an earlier one for that host"
+  expect_run("--clocks clocks", one_alert, refusal(message), clocks)
+}
+
+test "a length needs a unit" with scenarios {
+  message = "line 2 of the clocks file: "
+    + "the length has to be one word, such as 30s or 1h30m, from 0s to 10,000 years"
+  expect_run("--clocks clocks", one_alert, refusal(message), "db1 fast 2m\nrelay slow 90\n")
+}
+
+test "a clocks file that can't be read prints no report" with scenarios {
+  expect_run("--clocks missing", one_alert, refusal("\"missing\": no such file or folder"))
 }
