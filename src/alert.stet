@@ -15,6 +15,12 @@ pub data Alert {
 // before any correction.
 pub data Unstamped { host: Text, hops_before: Size }
 
+// Returns the Date, if it's readable, as the sender's own stamp, and then the route.
+pub fn Alert.readings(self) -> List<Hop> {
+  stamp = @date else return @route
+  [Hop { host: @sender, stamp, skew: @date_skew }] + @route
+}
+
 pub fn Alert.finding(self, tolerance: Tolerance) -> Finding {
   spec kept = hops.without_backward_hops(@route, tolerance)
 

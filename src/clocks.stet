@@ -29,6 +29,11 @@ pub fn Clocks.find(self, host: Str, stamp: Stamp) -> read Correction? {
   if next.period.from <= stamp { next } else { none }
 }
 
+// Returns the line of every correction, in order.
+pub fn Clocks.lines(self) -> List<Int> {
+  @by_host.values().flat_map(known => known.map(correction => correction.line)).sorted()
+}
+
 // One host may have most of the corrections, so this is a binary search.
 fn count_ended(known: [Correction], moment: Moment) -> Int {
   known.partition_point(correction => correction.period.until <= moment)

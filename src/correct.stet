@@ -29,3 +29,17 @@ pub fn corrected(take as_read: Alert, clocks: Clocks) -> Alert {
 fn without_skew(stamp: Stamp, skew: Skew?) -> Stamp? {
   if skew is some(known) { Stamp.of(stamp - known.ahead_by()) } else { stamp }
 }
+
+// Returns the lines that match no reading, in order. The alerts haven't been corrected yet.
+pub fn unmatched_lines(as_read: [Alert], clocks: Clocks) -> List<Int> {
+  var matched = Set<Int>()
+  for alert in as_read {
+    for reading in alert.readings() {
+      if clocks.find(reading.host, reading.stamp) is some(correction) {
+        matched.add(correction.line)
+      }
+    }
+  }
+
+  clocks.lines().filter(line => not matched.has(line))
+}

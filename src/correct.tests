@@ -51,3 +51,21 @@ test "fields with no stamp stay in the order of travel" (fields: List<Field>) {
   expect right.unstamped.map(field => field.host) == expected
   expect right.route.size == fields.size - expected.size
 }
+
+test "a line is matched by any readable Date or stamp in its period, and by nothing else" {
+  clocks = clocks_file.parse("""
+    relay slow 1m from 1970-01-01 00:02:00
+    mute fast 1m
+    db1 fast 9000y
+    undated fast 1m
+    relay slow 1m from 1970-01-01 00:01:00 until 1970-01-01 00:02:00
+    relay slow 0s until 1970-01-01 00:01:00
+    """)
+  unstamped = [Unstamped { host: "mute", hops_before: 0 }]
+  as_read = [
+    Alert { sender: "DB1", date: stamp_at(0), route: [], unstamped },
+    Alert { sender: "undated", date: none, route: route_of([119, 0]) },
+  ]
+  expect unmatched_lines(as_read, clocks) == [1, 2, 4]
+  expect unmatched_lines([], clocks) == [1, 2, 3, 4, 5, 6]
+}

@@ -31,6 +31,14 @@ fn read_archive(path: Path?) -> List<Alert> {
   archive.read(() => input.next())
 }
 
+fn apply_corrections(edit alerts: List<Alert>, known: Clocks) {
+  for line in correct.unmatched_lines(alerts, known) {
+    io.print_error("pager-timeline: warning: line {line} of the clocks file matches no reading")
+  }
+
+  for edit alert in alerts { alert = correct.corrected(alert, known) }
+}
+
 fn main() -> u8 {
   options = cli.read<Options>("pager-timeline") catch e { return cli.report(e) }
   known = read_clocks(options.clocks?.path()) catch e {
@@ -46,9 +54,7 @@ fn main() -> u8 {
     return io.report(2, "pager-timeline: {system.unquoted_line("{e}")}")
   }
 
-  if options.clocks is not none {
-    for edit alert in alerts { alert = correct.corrected(alert, known) }
-  }
+  if options.clocks is not none { apply_corrections(edit alerts, known) }
 
   io.with_stdout(add => report.write(alerts, options.tolerance, add)) catch e {
     return io.report(3, "pager-timeline: the output is incomplete: {e}")

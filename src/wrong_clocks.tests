@@ -206,3 +206,52 @@ test "a length needs a unit" with scenarios {
 test "a clocks file that can't be read prints no report" with scenarios {
   expect_run("--clocks missing", one_alert, refusal("\"missing\": no such file or folder"))
 }
+
+test "a line applies to its own host and period, and one that matches nothing gets a warning"
+    with scenarios {
+  archive = archive_of("""
+    Received: from db1 by relay; Tue, 5 Jan 2027 03:00:00 +0000
+    Date: Tue, 5 Jan 2027 02:59:59 +0000
+    Subject: Before
+
+    Received: from db1 by relay; Tue, 5 Jan 2027 03:10:01 +0000
+    Date: Tue, 5 Jan 2027 03:00:00 +0000
+    Subject: At from
+
+    Received: from db1 by relay; Tue, 5 Jan 2027 03:06:01 +0000
+    Date: Tue, 5 Jan 2027 03:05:00 +0000
+    Subject: At until
+
+    Received: from db1.example.com by relay; Tue, 5 Jan 2027 03:01:01 +0000
+    Date: Tue, 5 Jan 2027 03:01:00 +0000
+    Subject: Another host
+    """)
+  clocks = """
+    db1 slow 1m from 2027-01-05 03:05:00
+    db1 slow 10m from 2027-01-05 03:00:00 until 2027-01-05 03:05:00
+    db2 fast 5s
+
+    """
+  stdout = """
+    Timeline: 4 alerts (times in UTC, tolerance 30s)
+
+    2027-01-05 02:59:29 to 2027-01-05 03:00:29  #1  Before
+        dated      2027-01-05 02:59:59  db1
+        trusted    2027-01-05 03:00:00  relay
+
+    2027-01-05 03:00:30 to 2027-01-05 03:01:30  #4  Another host
+        dated      2027-01-05 03:01:00  db1.example.com
+        trusted    2027-01-05 03:01:01  relay
+
+    2027-01-05 03:05:30 to 2027-01-05 03:06:30  #3  At until
+        dated      2027-01-05 03:06:00  db1  (read 2027-01-05 03:05:00, 1m0s slow)
+        trusted    2027-01-05 03:06:01  relay
+
+    2027-01-05 03:09:30 to 2027-01-05 03:10:30  #2  At from
+        dated      2027-01-05 03:10:00  db1  (read 2027-01-05 03:00:00, 10m0s slow)
+        trusted    2027-01-05 03:10:01  relay
+
+    """
+  stderr = "pager-timeline: warning: line 3 of the clocks file matches no reading\n"
+  expect_run("--clocks clocks", archive, CommandResult { stdout, stderr }, clocks)
+}
