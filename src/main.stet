@@ -1,4 +1,4 @@
-// pager-timeline --tolerance DURATION [--clocks FILE] [ARCHIVE]
+// pager-timeline --tolerance DURATION [--clocks FILE] [--survey] [ARCHIVE]
 must only panic explicitly
 
 import cli
@@ -17,6 +17,7 @@ data Options {
   archive: cli.FileOrDash?,  // an mbox file, or else standard input
   tolerance: Tolerance,      // how far a clock may be from the true time, such as 30s or 2m
   clocks: cli.File?,         // corrections, one per line, such as: db1 slow 10m
+  survey: Bool,              // print the gaps between hosts' clocks, in place of the timeline
 }
 
 Options is cli.Cli { archive as "ARCHIVE", tolerance as "-t --tolerance" }
@@ -56,7 +57,13 @@ fn main() -> u8 {
 
   if options.clocks is not none { apply_corrections(edit alerts, known) }
 
-  io.with_stdout(add => report.write(alerts, options.tolerance, add)) catch e {
+  io.with_stdout(add => {
+    if options.survey {
+      report.write_survey(alerts, options.tolerance, add)
+    } else {
+      report.write(alerts, options.tolerance, add)
+    }
+  }) catch e {
     return io.report(3, "pager-timeline: the output is incomplete: {e}")
   }
 

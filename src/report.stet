@@ -1,8 +1,9 @@
-// Writes a timeline as text.
+// Writes a timeline or a survey as text.
 import printf
 import time
 import ./alert { Alert }
 import ./hops { Skew, Stamp, Tolerance }
+import ./survey
 import ./timeline
 import ./window { Conflict, Window }
 
@@ -26,6 +27,16 @@ pub fn write<E>(alerts: [Alert], tolerance: Tolerance, add: fn([u8]) fails E) {
     add("\n{title(entry.index, alert)}\n")
     add(evidence(alert, tolerance))
     add(row("conflict", format_conflict(entry.conflict)))
+  }
+}
+
+pub fn write_survey<E>(alerts: [Alert], tolerance: Tolerance, add: fn([u8]) fails E) {
+  links = survey.links(alerts)
+  add("Survey: {links.size.with_noun("link")} (tolerance {time.format_duration(tolerance)})\n")
+  for link in links {
+    add("{host_name(link.from)} -> {host_name(link.to)}  {link.steps.with_noun("step")}")
+    add("  {time.format_duration(link.least_gap)} to {time.format_duration(link.greatest_gap)}")
+    add(if link.is_suspect(tolerance) { "  suspect\n" } else { "\n" })
   }
 }
 

@@ -84,3 +84,32 @@ test "a Date that was moved out of range has no note" {
   expect evidence(Alert { sender: "db1", date: none, date_skew, route: [] }, 0s)
     == "    dated      (no readable Date)  db1\n"
 }
+
+fn survey_of(alerts: [Alert]) -> Text {
+  var bytes = List<u8>()
+  write_survey(alerts, 30s, piece => bytes.extend(piece))
+  bytes.into_text() else panic("a survey is UTF-8")
+}
+
+expect survey_of([]) == "Survey: 0 links (tolerance 30s)\n"
+
+test "a gap can span all the years, either way" {
+  alert = Alert { sender: "a", date: stamp_at(253_402_300_799), route: route_of([-62_167_219_200]) }
+  reverse_alert = Alert {
+    sender: "a",
+    date: alert.route[0].stamp,
+    route: route_of([253_402_300_799]),
+  }
+
+  expect survey_of([alert, reverse_alert])
+    == "Survey: 1 link (tolerance 30s)\n"
+      + "a -> relay  2 steps  -87658199h59m59s to 87658199h59m59s  suspect\n"
+}
+
+test "a name in a survey can't add a line or an escape" (text: Text) {
+  hostile = "{text}\n\r\u{1b}[2J"
+  route = [Hop { host: "{hostile}.", stamp: stamp_at(0) }]
+  printed = survey_of([Alert { sender: hostile, date: stamp_at(0), route }])
+  expect printed.count("\n") == 2
+  expect printed.chars.all(c => c == '\n' or not c.is_unsafe_to_print())
+}

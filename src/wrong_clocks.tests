@@ -255,3 +255,45 @@ test "a line applies to its own host and period, and one that matches nothing ge
   stderr = "pager-timeline: warning: line 3 of the clocks file matches no reading\n"
   expect_run("--clocks clocks", archive, CommandResult { stdout, stderr }, clocks)
 }
+
+test "a survey lists the links, with the most suspect first" with scenarios {
+  stdout = """
+    Survey: 5 links (tolerance 30s)
+    relay -> filter  1 step  1h0m1s to 1h0m1s  suspect
+    filter -> inbox  1 step  -59m59s to -59m59s  suspect
+    db1 -> relay  1 step  10m2s to 10m2s  suspect
+    web1 -> relay  2 steps  -1m59s to -1m55s  suspect
+    relay -> inbox  2 steps  1s to 30s
+
+    """
+  expect_run("--survey", three_wrong_clocks, CommandResult { stdout })
+}
+
+test "a survey uses corrected times, passes over a missing stamp and stops at a missing name"
+    with scenarios {
+  archive = archive_of("""
+    Received: from mute by inbox; Tue, 5 Jan 2027 03:10:00 +0000
+    Received: from relay by mute; soon
+    Received: from web1 by relay; Tue, 5 Jan 2027 03:10:30 +0000
+    Date: Tue, 5 Jan 2027 03:12:00 +0000
+    Subject: One
+
+    Received: from a by inbox; Tue, 5 Jan 2027 03:20:33 +0000
+    Received: from relay; Tue, 5 Jan 2027 03:20:32 +0000
+    Received: from lb1 by relay; Tue, 5 Jan 2027 03:20:31 +0000
+    Date: Tue, 5 Jan 2027 03:20:00 +0000
+    Subject: Two
+
+    Received: from relay by inbox; Tue, 5 Jan 2027 03:39:00 +0000
+    Received: from lb1 by relay; Tue, 5 Jan 2027 03:30:00 +0000
+    Subject: Three
+    """)
+  stdout = """
+    Survey: 3 links (tolerance 30s)
+    lb1 -> relay  1 step  31s to 31s  suspect
+    relay -> inbox  2 steps  -30s to 9m0s
+    web1 -> relay  1 step  30s to 30s
+
+    """
+  expect_run("--survey --clocks clocks", archive, CommandResult { stdout }, "web1 fast 2m\n")
+}
