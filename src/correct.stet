@@ -5,6 +5,14 @@ import ./hops { Hop, Skew, Stamp }
 
 // `as_read` hasn't been corrected yet.
 pub fn corrected(take as_read: Alert, clocks: Clocks) -> Alert {
+  claim result.subject == (old as_read).subject and result.sender == (old as_read).sender
+  claim result.date == right_date(old as_read, clocks)
+  claim result.route == (old as_read).route.filter_map(hop => right_hop(hop, clocks))
+
+  // No relay is lost.
+  claim result.route.size + result.unstamped.size
+    == (old as_read).route.size + (old as_read).unstamped.size
+
   var date = as_read.date, date_skew: Skew? = none
   if as_read.date is some(stamp) {
     date_skew = clocks.find(as_read.sender, stamp)?.skew
@@ -28,6 +36,30 @@ pub fn corrected(take as_read: Alert, clocks: Clocks) -> Alert {
 // Returns none for a time outside the years 0 to 9999.
 fn without_skew(stamp: Stamp, skew: Skew?) -> Stamp? {
   if skew is some(known) { Stamp.of(stamp - known.ahead_by()) } else { stamp }
+}
+
+// What the host's clock would have read if it had been right, in microseconds.
+spec fn right_time(clocks: Clocks, host: Str, stamp: Stamp) -> Int {
+  correction = clocks.find(host, stamp) else return stamp.micros()
+  match correction.skew.direction {
+    :fast => stamp.micros() - correction.skew.length.micros()
+    :slow => stamp.micros() + correction.skew.length.micros()
+  }
+}
+
+spec fn right_stamp(clocks: Clocks, host: Str, stamp: Stamp) -> Stamp? {
+  micros = right_time(clocks, host, stamp)
+  if not (-62_167_219_200_000_000 <= micros < 253_402_300_800_000_000) { return none }
+  Stamp.of(try Moment.checked_from_micros(micros))
+}
+
+spec fn right_date(as_read: Alert, clocks: Clocks) -> Stamp? {
+  right_stamp(clocks, as_read.sender, try as_read.date)
+}
+
+spec fn right_hop(hop: Hop, clocks: Clocks) -> Hop? {
+  stamp = try right_stamp(clocks, hop.host, hop.stamp)
+  Hop { host: hop.host, stamp, skew: clocks.find(hop.host, hop.stamp)?.skew }
 }
 
 // Returns the lines that match no reading, in order. The alerts haven't been corrected yet.
