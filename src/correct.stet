@@ -1,7 +1,8 @@
 // Turns what wrong clocks read into what they should have read.
 import ./alert { Alert, Unstamped }
 import ./clocks { Clocks }
-import ./hops { Hop, Skew, Stamp }
+import ./hops { Hop, Skew, Stamp, Tolerance }
+import ./window
 
 // `as_read` hasn't been corrected yet.
 pub fn corrected(take as_read: Alert, clocks: Clocks) -> Alert {
@@ -60,6 +61,56 @@ spec fn right_date(as_read: Alert, clocks: Clocks) -> Stamp? {
 spec fn right_hop(hop: Hop, clocks: Clocks) -> Hop? {
   stamp = try right_stamp(clocks, hop.host, hop.stamp)
   Hop { host: hop.host, stamp, skew: clocks.find(hop.host, hop.stamp)?.skew }
+}
+
+// If the trusted clocks are within the tolerance once corrected, the true time is in the window.
+pub proof fn window_holds_the_true_time(
+  as_read: Alert,
+  clocks: Clocks,
+  tolerance: Tolerance,
+  sent: Int,
+  arrivals: [Int],
+) {
+  spec route = as_read.route.filter_map(hop => right_hop(hop, clocks))
+  spec trusted = hops.without_backward_hops(route, tolerance)
+
+  require window.is_possible_journey(
+    right_date(as_read, clocks),
+    trusted,
+    tolerance,
+    sent,
+    arrivals,
+  )
+
+  claim window.includes(corrected(as_read, clocks).finding(tolerance), sent)
+}
+
+// `right` is any alert with the times that right clocks would have written.
+pub proof fn as_if_clocks_were_right(
+  as_read: Alert,
+  right: Alert,
+  clocks: Clocks,
+  tolerance: Tolerance,
+) {
+  require right.date == right_date(as_read, clocks)
+  require hops.have_same_stamps(
+    right.route,
+    as_read.route.filter_map(hop => right_hop(hop, clocks)),
+  )
+
+  spec fixed = corrected(as_read, clocks)
+  claim fixed.finding(tolerance) == right.finding(tolerance)
+  claim every at in 0..right.route.size {
+    hops.is_discarded(fixed.route, at, tolerance) == hops.is_discarded(right.route, at, tolerance)
+  }
+
+  hops.discarding_goes_by_stamps(right.route, fixed.route, right.route.size, tolerance)
+  window.finding_goes_by_stamps(
+    right.date,
+    hops.trusted(right.route, tolerance),
+    hops.trusted(fixed.route, tolerance),
+    tolerance,
+  )
 }
 
 // Returns the lines that match no reading, in order. The alerts haven't been corrected yet.

@@ -59,3 +59,17 @@ pub spec fn trusted_among_first(route: [Hop], count: Int, tolerance: Tolerance) 
     count > 1 and route[count - 2].stamp.micros() - hop.stamp.micros() > tolerance.micros()
   if runs_backward { earlier } else { earlier + [hop] }
 }
+
+pub spec fn have_same_stamps(a: [Hop], b: [Hop]) -> Bool {
+  a.size == b.size and every at in 0..a.size { a[at].stamp == b[at].stamp }
+}
+
+pub proof fn discarding_goes_by_stamps(a: [Hop], b: [Hop], count: Int, tolerance: Tolerance) {
+  require have_same_stamps(a, b)
+  claim have_same_stamps(
+    trusted_among_first(a, count, tolerance),
+    trusted_among_first(b, count, tolerance),
+  )
+
+  if count > 0 { discarding_goes_by_stamps(a, b, count - 1, tolerance) }
+}

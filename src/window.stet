@@ -97,8 +97,15 @@ pub fn find(date: Stamp?, trusted: [Hop], tolerance: Tolerance) -> Finding {
     }
   }
 
+  claim if result is :window(window) {
+    has_no_clash(date, trusted, tolerance)
+      and window.start == date.map(stamp => stamp - tolerance)
+      and window.end == earliest_of(date, trusted, trusted.size).map(stamp => stamp + tolerance)
+  }
+
   var earliest = date, latest = date
   for at, hop in trusted {
+    invariant earliest == earliest_of(date, trusted, at)
     invariant is_latest(latest, date, trusted[..at])
     invariant has_no_clash(date, trusted[..at], tolerance)
 
@@ -115,6 +122,32 @@ pub fn find(date: Stamp?, trusted: [Hop], tolerance: Tolerance) -> Finding {
     start: date.map(stamp => stamp - tolerance),
     end: earliest.map(stamp => stamp + tolerance),
   })
+}
+
+pub proof fn finding_goes_by_stamps(
+  date: Stamp?,
+  a: List<Hop>,
+  b: List<Hop>,
+  tolerance: Tolerance,
+) {
+  require hops.have_same_stamps(a, b)
+  claim find(date, a, tolerance) == find(date, b, tolerance)
+
+  earliest_goes_by_stamps(date, a, b, a.size)
+}
+
+proof fn earliest_goes_by_stamps(date: Stamp?, a: [Hop], b: [Hop], count: Int) {
+  require hops.have_same_stamps(a, b)
+  claim earliest_of(date, a, count) == earliest_of(date, b, count)
+
+  if count > 0 { earliest_goes_by_stamps(date, a, b, count - 1) }
+}
+
+// The earliest of the Date and the first `count` stamps.
+spec fn earliest_of(date: Stamp?, trusted: [Hop], count: Int) -> Stamp? {
+  if count <= 0 or count > trusted.size { return date }
+  stamp = trusted[count - 1].stamp
+  min(earliest_of(date, trusted, count - 1) else stamp, stamp)
 }
 
 // The journey on which the alert reaches each hop as soon as that hop's stamp allows.
