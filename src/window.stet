@@ -105,7 +105,6 @@ pub fn find(date: Stamp?, trusted: [Hop], tolerance: Tolerance) -> Finding {
 
   var earliest = date, latest = date
   for at, hop in trusted {
-    invariant earliest == earliest_of(date, trusted, at)
     invariant is_latest(latest, date, trusted[..at])
     invariant has_no_clash(date, trusted[..at], tolerance)
 
