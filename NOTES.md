@@ -42,6 +42,7 @@
 ### Names
 - A Date comes from the sender's clock. The sender is the name after "from" in the bottom Received field, stamped or not. If that field doesn't begin with "from", or the name is `localhost`, or it says `with local`, the sender is the field's own relay. Comments and case are ignored in deciding.
 - The sender has no name if there's no Received field, or if "from" is followed by nothing but the relay's own clause, as in `from (unknown) by mx`.
+- Bytes in a name that aren't UTF-8 are read as U+FFFD, so names that differ only in those bytes are one host.
 - A `dated` row ends with the sender, if it has a name, even when the Date is unreadable.
 - Control characters in a subject or any host's name are printed as U+FFFD, and a tab as a space.
 

@@ -11,32 +11,92 @@ With no file, or with `-`, it reads standard input. The example prints:
 Timeline: 2 alerts (times in UTC, tolerance 30s)
 
 2027-01-05 03:09:30 to 2027-01-05 03:10:30  #3  Disk full on db1
-    dated      2027-01-05 03:10:00
+    dated      2027-01-05 03:10:00  db1.example.com
     trusted    2027-01-05 03:10:02  relay.example.com
     discarded  2027-01-05 03:03:12  filter.example.com  (6m50s before the previous hop)
     trusted    2027-01-05 03:19:40  inbox.example.com
 
 2027-01-05 03:12:30 to 2027-01-05 03:12:50  #1  Checkout is returning 500s
-    dated      2027-01-05 03:13:00
+    dated      2027-01-05 03:13:00  web1.example.com
     trusted    2027-01-05 03:12:20  relay.example.com
     trusted    2027-01-05 03:12:21  inbox.example.com
 
 Conflicting: 1 alert (not on the timeline)
 
 #2  No healthy backends
-    dated      2027-01-05 03:25:00
+    dated      2027-01-05 03:25:00  lb1.example.com
     trusted    2027-01-05 03:14:02  inbox.example.com
     conflict   the trail goes back from 2027-01-05 03:25:00 to 2027-01-05 03:14:02, by more than twice the tolerance
 ```
 
 ## Reading the timeline
-The tolerance is how far a trusted clock may be from the true time. `#3` is the third message in the archive, and its hops are listed in the order that it traveled.
+The tolerance is how far a trusted clock may be from the true time. `#3` is the third message in the archive, and its hops are listed in the order that it traveled. The `dated` row ends with the sender, whose clock gave the Date.
 
 - A hop is **discarded** if its stamp is earlier than the hop before it by more than the tolerance. A Received field without a readable time is **ignored**.
 - A **window** starts at the Date minus the tolerance, or at `(unknown)` if there's no readable Date. It ends at the earliest of the Date and the trusted stamps, plus the tolerance.
 - An alert is **conflicting** if no time fits its Date and its trusted hops. A larger tolerance may put it on the timeline. It can also take an alert off, by trusting a hop that had been discarded.
 
-The exit code is 0 if the timeline was printed, even with conflicts, 2 for a bad option or an archive that can't be read, 3 if output was lost, and 141 if a pipe's reader went away, as with `| head`. A million alerts take about 6 seconds and 330 MB. [NOTES.md](NOTES.md) has the choices that were made where the spec is silent.
+## Finding and correcting wrong clocks
+A fast clock makes its alerts conflict, and a slow one places them too early. You can correct those clocks without widening every window.
+
+**1. Survey the archive.**
+
+    tmp/main -t 30s --survey examples/outage.mbox
+
+```
+Survey: 6 links (tolerance 30s)
+filter.example.com -> inbox.example.com  1 step  16m28s to 16m28s  suspect
+lb1.example.com -> inbox.example.com  1 step  -10m58s to -10m58s  suspect
+relay.example.com -> filter.example.com  1 step  -6m50s to -6m50s  suspect
+web1.example.com -> relay.example.com  1 step  -40s to -40s  suspect
+db1.example.com -> relay.example.com  1 step  2s to 2s
+relay.example.com -> inbox.example.com  1 step  1s to 1s
+```
+
+Each line is a link from one host to the next, with the least and the greatest gap between their clocks' readings. A link is `suspect` if its least gap is further from zero than the tolerance. A negative gap means that the first clock is ahead of the second. A positive one means that it's behind, or just that the mail was delayed.
+
+Here the inbox and the relay agree with each other, and db1 agrees with them. So lb1 is about 11 minutes fast, web1 about 40 seconds fast, and the filter nearly 7 minutes slow.
+
+**2. Write the corrections,** one to a line, as in examples/clocks.txt:
+
+```
+# From the survey of outage.mbox.
+lb1.example.com fast 11m
+web1.example.com fast 40s
+filter.example.com slow 6m51s from 2027-01-05 03:00:00 until 2027-01-05 03:10:00
+```
+
+A host matches by its whole name, ignoring ASCII case. The length is written like a tolerance, in one word. `from` (included) and `until` (excluded) are each optional. They're in UTC, and are compared with what the clock read, before correction. One host's periods can't overlap.
+
+The first bad line is named on standard error, and no report is printed. A line that matches no reading only gets a warning. To see what's left, survey again with `--clocks`. Here that leaves just the link from the filter to the inbox, where the alert may simply have waited.
+
+**3. Print the timeline.**
+
+    tmp/main -t 30s --clocks examples/clocks.txt examples/outage.mbox
+
+```
+Timeline: 3 alerts (times in UTC, tolerance 30s)
+
+2027-01-05 03:09:30 to 2027-01-05 03:10:30  #3  Disk full on db1
+    dated      2027-01-05 03:10:00  db1.example.com
+    trusted    2027-01-05 03:10:02  relay.example.com
+    trusted    2027-01-05 03:10:03  filter.example.com  (read 2027-01-05 03:03:12, 6m51s slow)
+    trusted    2027-01-05 03:19:40  inbox.example.com
+
+2027-01-05 03:11:50 to 2027-01-05 03:12:50  #1  Checkout is returning 500s
+    dated      2027-01-05 03:12:20  web1.example.com  (read 2027-01-05 03:13:00, 40s fast)
+    trusted    2027-01-05 03:12:20  relay.example.com
+    trusted    2027-01-05 03:12:21  inbox.example.com
+
+2027-01-05 03:13:30 to 2027-01-05 03:14:30  #2  No healthy backends
+    dated      2027-01-05 03:14:00  lb1.example.com  (read 2027-01-05 03:25:00, 11m0s fast)
+    trusted    2027-01-05 03:14:02  inbox.example.com
+```
+
+**A sender's name is only its own word.** It's the name that the sender gave to the first relay, or that relay's own name if the alert began there. Nothing checks it. A host that gives another's name gets that host's corrections, and counts as that host in a survey.
+
+## Exit codes and size
+The exit code is 0 if the report was printed, even with conflicts or warnings, 2 for a bad option, a bad line of corrections or a file that can't be read, 3 if output was lost, and 141 if a pipe's reader went away, as with `| head`. A million alerts take about 8 seconds and 400 MB, or 10 seconds with a thousand corrections. [NOTES.md](NOTES.md) has the choices that were made where the spec is silent.
 
 ## What's proved
 For any alerts, once their Dates and stamps have been read, and for any tolerance:
@@ -48,11 +108,19 @@ For any alerts, once their Dates and stamps have been read, and for any toleranc
 - Every alert is either on the timeline or conflicting, and only once.
 - The timeline is in order of window start, and then of archive position. Conflicting alerts are in archive order.
 
-The proofs begin with the list of alerts, and end with the timeline before it's written as text.
+For any corrections, once their lines have been read:
+- A correction is refused exactly when its period overlaps one that was accepted for that host.
+- Each Date and stamp is moved once, by the one correction for its own host and period, or else not at all. The order of the corrections makes no difference. A reading becomes unreadable exactly when it's moved outside the years 0 to 9999.
+- A corrected alert has the same discards, and the same window or conflict, as one with the times that right clocks would have written. The timeline's order depends only on those windows and on archive position.
+- If the trusted clocks are within the tolerance once corrected, the true time is in the window.
+
+The proofs cover correcting one alert, and making a timeline from a list of alerts, before it's written as text.
 
 ## What's only tested
 - **Splitting the archive into alerts,** so that none is lost or added on the way to that list. Generated messages are stored and read back. The tests have duplicates, deleted messages, From lines in bodies, true and false Content-Length fields, and a message that's cut short at each of its bytes. NOTES.md says where an mbox is ambiguous.
-- **Reading a header:** its Date, its subject, and each hop's host and stamp.
+- **Reading a header:** its Date, its subject, its sender, and each hop's host and stamp.
 - **Passing on the `--tolerance` option, and printing.** The command's whole output is compared with a slow model that tries every second, on generated archives and on every route of three hops from a few stamps.
+- **Reading the clocks file, applying it to every alert, the warnings and the notes on corrected rows.** On generated archives and corrections, in two orders, the command's whole output is compared with its output for an archive that right clocks wrote.
+- **The survey,** which is compared with a slow model.
 
-The built program is also run on large archives. The tolerance's range and each stamp's years are checked as they're read.
+The built program is also run on large archives, up to a million alerts with a thousand corrections. The tolerance's range and each stamp's years are checked as they're read.

@@ -27,6 +27,13 @@ diff "$examples/outage.txt" out
 awk '{ printf "%s\r\n", $0 }' "$examples/outage.mbox" | expect_exit 0 "$PROGRAM" -t 30s
 diff "$examples/outage.txt" out
 
+# README.md's walk through a survey, its corrections and the timeline.
+expect_exit 0 "$PROGRAM" -t 30s --survey "$examples/outage.mbox"
+diff "$examples/survey.txt" out
+expect_exit 0 "$PROGRAM" -t 30s --clocks "$examples/clocks.txt" "$examples/outage.mbox"
+diff "$examples/corrected.txt" out
+diff /dev/null err
+
 expect_exit 2 "$PROGRAM" -t 30s missing
 expect_text err 'no such file or folder'
 
