@@ -1,8 +1,7 @@
 # Notes
 
 ## Open questions about the spec
-1. **Does `with local-esmtp` say `with local`?** Here it doesn't: `local` has to be the whole word. Exim writes `local-esmtp`, `local-smtp` and `local-bsmtp` for some mail from its own machine, and then the user's name, such as root, is taken for the sender.
-2. **May a correction's length have spaces in it?** A quoted tolerance may, as in `-t "1m 30s"`. Here a length is one word, since spaces separate a line's words. So `1m 30s` makes a line bad, and `1m30s` doesn't.
+1. **How should a time look in the hour that's repeated when clocks go back?** Written bare, a minute's window in New York would read `2026-11-01 01:59:30 to 2026-11-01 01:00:30`, later alerts would seem to come first, and 01:30:00 could be either of two moments. That goes against rules 2, 3 and 6. So here just those times are followed by their offset from UTC, as in `2026-11-01 01:59:30 -04:00 to 2026-11-01 01:00:30 -05:00`, though the ticket for `--zone` shows no offsets.
 
 ## Rules that must always hold
 1. A hop is thrown out exactly when its stamp is earlier than the hop before it by more than the tolerance.
@@ -13,6 +12,8 @@
 6. Alerts are in order of window start, and then of archive position, so the same archive always prints the same timeline.
 7. Corrections give exactly the windows, discards, conflicts and order that the archive would give if those clocks had been right.
 8. Each reading is corrected at most once, by the line for its own host and period, whatever the order of the lines.
+9. A zone changes only how times are written. Every alert has the same window, discards or conflict as in UTC.
+10. Each printed time is right for its own moment, even where one archive spans winter and summer.
 
 ## Other rules
 ### Windows and hops
@@ -40,14 +41,14 @@
 - A header's line that isn't a field continues the field above it if the header goes on to end properly. Otherwise, or if it's the first line, it begins the body, and any Date or hops below it aren't seen.
 
 ### Names
-- A Date comes from the sender's clock. The sender is the name after "from" in the bottom Received field, stamped or not. If that field doesn't begin with "from", or the name is `localhost`, or it says `with local`, the sender is the field's own relay. Comments and case are ignored in deciding.
+- A Date comes from the sender's clock. The sender is the name after "from" in the bottom Received field, stamped or not. If that field doesn't begin with "from", or the name is `localhost`, or it says `with local` or any `with local-…`, the sender is the field's own relay. Comments and case are ignored in deciding.
 - The sender has no name if there's no Received field, or if "from" is followed by nothing but the relay's own clause, as in `from (unknown) by mx`.
 - Bytes in a name that aren't UTF-8 are read as U+FFFD, so names that differ only in those bytes are one host.
 - A `dated` row ends with the sender, if it has a name, even when the Date is unreadable.
 - Control characters in a subject or any host's name are printed as U+FFFD, and a tab as a space.
 
 ### Corrections
-- A line is `HOST fast|slow LENGTH`, then optionally `from DATE TIME`, then optionally `until DATE TIME`. Its keywords are in lower case, its times are exactly YYYY-MM-DD HH:MM:SS in UTC, and it has to be UTF-8. Its length has a tolerance's range, so it may be 0s.
+- A line is `HOST fast|slow LENGTH`, then optionally `from DATE TIME`, then optionally `until DATE TIME`. Its keywords are in lower case, its times are exactly YYYY-MM-DD HH:MM:SS in UTC, and it has to be UTF-8. Its length is one word, so `1m 30s` makes a line bad, and has a tolerance's range, so it may be 0s.
 - A line is skipped if it's blank or its first word starts with `#`, but it still counts in line numbers. A comment can't follow a correction.
 - `from` is included and `until` is excluded. Both are compared with what the clock read, before correction. Without them, a period runs from the start of the year 0 to the end of 9999.
 - A host matches by its whole name, ignoring ASCII case. Its Dates and its stamps are both corrected.
@@ -58,3 +59,9 @@
 ### The survey
 - A step joins two neighbors among an alert's readable Date and stamps, after corrections, so it passes over an unreadable one. Discarded hops and conflicting alerts count. A step is left out if either host has no name, or both are the same, ignoring ASCII case.
 - A link is suspect if its least gap is further from zero than the tolerance. Links are in order of that distance, largest first, and then bytewise by their lower-case names, before control characters are replaced.
+
+### Zones
+- A zone's name has to match IANA's exactly, case included. Old names such as `US/Eastern` work, and the heading has the name as it was given.
+- An unknown name is refused before any file is read, with `--survey` too.
+- A time that the zone's clocks show twice is followed by its offset from UTC, as `-04:00`, or `-04:56:02` if that has seconds. No other time is.
+- A zone's last rules go on forever, even in a window that ends after 9999. Before its first rule, it has the place's local mean time.
