@@ -91,9 +91,12 @@ fn read_sender(value: [u8]) -> Text {
   name.utf8_lossy()
 }
 
+// Exim also writes "with local-esmtp" and the like for mail from its own machine.
 fn says_with_local(words: [[u8]]) -> Bool {
-  for at in 0..words.size {
-    if has_word(words, at, "with") and has_word(words, at + 1, "local") { return true }
+  for at, word in words {
+    if has_word(words, at - 1, "with") and word.cut('-').0.equals_no_case_ascii("local") {
+      return true
+    }
   }
 
   false

@@ -165,7 +165,9 @@ test "the sender is the name after from" {
     "from Web1 by mx (with local)",
     "from Web1 by local with smtp",
     "from Web1 by localhost with localhost",
-    "from Web1 by mx with local-esmtp",
+    "from Web1 by mx with localsmtp",
+    "from Web1 by mx with non-local",
+    "from Web1 by local-mx with smtp (with local-esmtp)",
     "from Web1; by mx; id 4F2",
   )
   expect sender_of(clauses) == "Web1"
@@ -187,6 +189,9 @@ test "an alert that began on its first relay has that relay as its sender" {
     "from root by Mx with local (Exim 4.96)",
     "from root by Mx WITH (a comment)\n LOCAL id 4F2",
     "from (unknown) by Mx with local",
+    "from root by Mx with local-esmtp",
+    "from root by Mx with Local-BSMTP (Exim 4.96)",
+    "from root by Mx with local-spam-scanned id 4F2",
   )
   expect sender_of(clauses) == "Mx"
 }

@@ -174,6 +174,43 @@ test "a correction can discard a hop, cause a conflict or make a stamp unreadabl
   expect_run("--clocks clocks", archive, CommandResult { stdout }, clocks)
 }
 
+test "a host's correction moves the Date of mail that it took with local-esmtp" with scenarios {
+  archive = archive_of("""
+    Received: from web1.example.com by relay.example.com with ESMTP; Tue, 05 Jan 2027 03:11:01 +0000
+    Received: from root by web1.example.com with local-esmtp; Tue, 05 Jan 2027 03:13:00 +0000
+    Date: Tue, 05 Jan 2027 03:13:00 +0000
+    Subject: Cron job failed
+
+    Received: from web1.example.com by relay.example.com with ESMTP; Tue, 05 Jan 2027 03:14:01 +0000
+    Received: from backup by web1.example.com with Local-BSMTP; Tue, 05 Jan 2027 03:16:00 +0000
+    Date: Tue, 05 Jan 2027 03:16:00 +0000
+    Subject: Backup failed
+
+    Received: from mq1.example.com by relay.example.com with localsmtp; Tue, 05 Jan 2027 03:15:01 +0000
+    Date: Tue, 05 Jan 2027 03:15:00 +0000
+    Subject: Queue is long
+    """)
+  stdout = """
+    Timeline: 3 alerts (times in UTC, tolerance 30s)
+
+    2027-01-05 03:10:30 to 2027-01-05 03:11:30  #1  Cron job failed
+        dated      2027-01-05 03:11:00  web1.example.com  (read 2027-01-05 03:13:00, 2m0s fast)
+        trusted    2027-01-05 03:11:00  web1.example.com  (read 2027-01-05 03:13:00, 2m0s fast)
+        trusted    2027-01-05 03:11:01  relay.example.com
+
+    2027-01-05 03:13:30 to 2027-01-05 03:14:30  #2  Backup failed
+        dated      2027-01-05 03:14:00  web1.example.com  (read 2027-01-05 03:16:00, 2m0s fast)
+        trusted    2027-01-05 03:14:00  web1.example.com  (read 2027-01-05 03:16:00, 2m0s fast)
+        trusted    2027-01-05 03:14:01  relay.example.com
+
+    2027-01-05 03:14:30 to 2027-01-05 03:15:30  #3  Queue is long
+        dated      2027-01-05 03:15:00  mq1.example.com
+        trusted    2027-01-05 03:15:01  relay.example.com
+
+    """
+  expect_run("--clocks clocks", archive, CommandResult { stdout }, "web1.example.com fast 2m\n")
+}
+
 const one_alert = archive_of("""
   Received: from db1 by relay; Tue, 5 Jan 2027 03:00:01 +0000
   Date: Tue, 5 Jan 2027 03:00:00 +0000
