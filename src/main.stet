@@ -1,9 +1,10 @@
-// pager-timeline --tolerance DURATION [--clocks FILE] [--survey] [ARCHIVE]
+// pager-timeline --tolerance DURATION [--clocks FILE] [--survey] [--zone NAME] [ARCHIVE]
 must only panic explicitly
 
 import cli
 import io
 import system
+import tzdata
 import ./alert { Alert }
 import ./archive
 import ./clocks { Clocks }
@@ -18,9 +19,12 @@ data Options {
   tolerance: Tolerance,      // how far a clock may be from the true time, such as 30s or 2m
   clocks: cli.File?,         // corrections, one per line, such as: db1 slow 10m
   survey: Bool,              // print the gaps between hosts' clocks, in place of the timeline
+  zone: Text = "UTC",        // the time zone to print the timeline in, such as America/New_York
 }
 
-Options is cli.Cli { archive as "ARCHIVE", tolerance as "-t --tolerance" }
+Options is cli.Cli {
+  archive as "ARCHIVE", tolerance as "-t --tolerance", zone as "--zone NAME"
+}
 
 fn read_clocks(path: Path?) -> Clocks {
   file = path else return Clocks.new()
@@ -42,6 +46,11 @@ fn apply_corrections(edit alerts: List<Alert>, known: Clocks) {
 
 fn main() -> u8 {
   options = cli.read<Options>("pager-timeline") catch e { return cli.report(e) }
+  zone = tzdata.load(options.zone) else {
+    message = "--zone: no time zone is named \"{options.zone}\""
+    return io.report(2, "pager-timeline: {system.unquoted_line(message)}")
+  }
+
   known = read_clocks(options.clocks?.path()) catch e {
     message = match e {
       BadLine(bad) => "line {bad.line} of the clocks file: {bad.problem.message}"
@@ -61,7 +70,7 @@ fn main() -> u8 {
     if options.survey {
       report.write_survey(alerts, options.tolerance, add)
     } else {
-      report.write(alerts, options.tolerance, add)
+      report.write(alerts, options.tolerance, zone, add)
     }
   }) catch e {
     return io.report(3, "pager-timeline: the output is incomplete: {e}")

@@ -1,6 +1,7 @@
 // Writes a timeline or a survey as text.
 import printf
 import time
+import zone { Zone }
 import ./alert { Alert }
 import ./hops { Skew, Stamp, Tolerance }
 import ./survey
@@ -8,14 +9,15 @@ import ./timeline
 import ./window { Conflict, Window }
 
 // Passes the report to `add` a piece at a time.
-pub fn write<E>(alerts: [Alert], tolerance: Tolerance, add: fn([u8]) fails E) {
+pub fn write<E>(alerts: [Alert], tolerance: Tolerance, zone: Zone, add: fn([u8]) fails E) {
+  zone_name = zone.name() else panic("tzdata names its zones")
   built = timeline.build(alerts, tolerance)
   add("Timeline: {built.placed.size.with_noun("alert", "alerts")}")
-  add(" (times in UTC, tolerance {time.format_duration(tolerance)})\n")
+  add(" (times in {zone_name}, tolerance {time.format_duration(tolerance)})\n")
   for entry in built.placed {
     alert = alerts[entry.index]
-    add("\n{format_window(entry.window)}  {title(entry.index, alert)}\n")
-    add(evidence(alert, tolerance))
+    add("\n{format_window(entry.window, zone)}  {title(entry.index, alert)}\n")
+    add(evidence(alert, tolerance, zone))
   }
 
   if built.conflicting.is_empty() { return }
@@ -25,8 +27,8 @@ pub fn write<E>(alerts: [Alert], tolerance: Tolerance, add: fn([u8]) fails E) {
   for entry in built.conflicting {
     alert = alerts[entry.index]
     add("\n{title(entry.index, alert)}\n")
-    add(evidence(alert, tolerance))
-    add(row("conflict", format_conflict(entry.conflict)))
+    add(evidence(alert, tolerance, zone))
+    add(row("conflict", format_conflict(entry.conflict, zone)))
   }
 }
 
@@ -45,14 +47,14 @@ fn title(index: Size, alert: Alert) -> Text {
 }
 
 // Lists the alert's Date and then its hops, in the order that it traveled.
-fn evidence(alert: Alert, tolerance: Tolerance) -> Text {
-  var dated = if alert.date is some(date) { format_time(date) } else { "(no readable Date)" }
+fn evidence(alert: Alert, tolerance: Tolerance, zone: Zone) -> Text {
+  var dated = if alert.date is some(date) { format_time(date, zone) } else { "(no readable Date)" }
   if not alert.sender.is_blank() { dated.add("  {host_name(alert.sender)}") }
-  if alert.date is some(date) { dated.add(correction_note(date, alert.date_skew)) }
+  if alert.date is some(date) { dated.add(correction_note(date, alert.date_skew, zone)) }
   var rows = row("dated", dated)
   for at, hop in alert.route {
-    details =
-      "{format_time(hop.stamp)}  {host_name(hop.host)}{correction_note(hop.stamp, hop.skew)}"
+    details = "{format_time(hop.stamp, zone)}  {host_name(hop.host)}"
+      + correction_note(hop.stamp, hop.skew, zone)
     if hops.is_discarded(alert.route, at, tolerance) {
       gap = time.format_duration(alert.route[at - 1].stamp - hop.stamp)
       rows.add(row("discarded", "{details}  ({gap} before the previous hop)"))
@@ -69,9 +71,9 @@ fn evidence(alert: Alert, tolerance: Tolerance) -> Text {
 }
 
 // Says what the clock read, if `stamp` is a corrected time.
-fn correction_note(stamp: Stamp, corrected_for: Skew?) -> Text {
+fn correction_note(stamp: Stamp, corrected_for: Skew?, zone: Zone) -> Text {
   skew = corrected_for else return ""
-  "  (read {format_time(stamp + skew.ahead_by())}, "
+  "  (read {format_time(stamp + skew.ahead_by(), zone)}, "
     + "{time.format_duration(skew.length)} {skew.direction.name})"
 }
 
@@ -85,23 +87,37 @@ fn printable(text: Str, if_blank: Str) -> Text {
   printf.replace_control_chars(text.replace("\t", " "))
 }
 
-fn format_window(window: Window) -> Text {
-  start = if window.start is some(moment) { format_time(moment) } else { "(unknown)" }
-  end = if window.end is some(moment) { format_time(moment) } else { "(unknown)" }
+fn format_window(window: Window, zone: Zone) -> Text {
+  start = if window.start is some(moment) { format_time(moment, zone) } else { "(unknown)" }
+  end = if window.end is some(moment) { format_time(moment, zone) } else { "(unknown)" }
   "{start.pad_end(19)} to {end.pad_end(19)}"
 }
 
-fn format_conflict(conflict: Conflict) -> Text {
-  "the trail goes back from {format_time(conflict.first)} to {format_time(conflict.second)}, "
-    + "by more than twice the tolerance"
+fn format_conflict(conflict: Conflict, zone: Zone) -> Text {
+  "the trail goes back from {format_time(conflict.first, zone)} "
+    + "to {format_time(conflict.second, zone)}, by more than twice the tolerance"
 }
 
-// The calendar repeats itself after this long.
+// The calendar repeats itself after this long, down to its weekdays.
 const four_centuries = 146_097 * 24h
+
+// Writes what the zone's clocks show at `moment`.
+fn format_time(moment: Moment, zone: Zone) -> Text {
+  offset = zone.offset_at(within_zone_rules(moment)).seconds
+  format_utc(moment + Duration.from_seconds(offset))
+}
+
+// A Zone's clocks stop changing after 9999, and a window can end much later. So a late moment is
+// moved back to the same place in an earlier calendar, where the zone's last rules give its offset.
+fn within_zone_rules(moment: Moment) -> Moment {
+  excess = moment - (hops.start_of_year_10000 - four_centuries)
+  if excess <= 0s { return moment }
+  moment - four_centuries * excess.micros().ceil_div(four_centuries.micros())
+}
 
 // A window can reach past the years 0 to 9999, which std would clamp it to. So this formats the
 // same day in the four centuries from 1970, and then corrects the year.
-fn format_time(moment: Moment) -> Text {
+fn format_utc(moment: Moment) -> Text {
   cycles = moment.micros().floor_div(four_centuries.micros())
   shifted = moment - four_centuries * cycles
   date = time.date(shifted)

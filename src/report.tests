@@ -1,10 +1,15 @@
+import tzdata
 import ./alert { Unstamped }
 import ./helpers { route_of, stamp_at }
 import ./hops { Hop }
 
+fn zone_named(name: Str) -> Zone { tzdata.load(name) else panic("no such zone") }
+
+const utc = zone_named("UTC")
+
 fn text_of(alerts: [Alert], tolerance: Tolerance) -> Text {
   var bytes = List<u8>()
-  write(alerts, tolerance, piece => bytes.extend(piece))
+  write(alerts, tolerance, utc, piece => bytes.extend(piece))
   bytes.into_text() else panic("a report is UTF-8")
 }
 
@@ -57,14 +62,43 @@ expect printable("a\tb\u{1b}c", "(blank)") == "a b\u{fffd}c"
 expect printable(" \t", "(blank)") == "(blank)"
 
 test "a stamp is printed as std prints it" (stamp: Stamp) {
-  expect format_time(stamp).replace(" ", "T")[..19] == time.format(stamp)[..19]
+  expect format_time(stamp, utc).replace(" ", "T")[..19] == time.format(stamp)[..19]
 }
 
 test "a window's ends are never rounded or clamped" {
-  expect format_time(Moment.epoch() - 500ms) == "1969-12-31 23:59:59.5"
-  expect format_time(Moment.epoch() + 1us) == "1970-01-01 00:00:00.000001"
-  expect format_time(Moment.from_ms(time.max_millis) + 1ms) == "10000-01-01 00:00:00"
-  expect format_time(Moment.from_ms(time.min_millis) - 1s) == "-0001-12-31 23:59:59"
+  expect format_time(Moment.epoch() - 500ms, utc) == "1969-12-31 23:59:59.5"
+  expect format_time(Moment.epoch() + 1us, utc) == "1970-01-01 00:00:00.000001"
+  expect format_time(Moment.from_ms(time.max_millis) + 1ms, utc) == "10000-01-01 00:00:00"
+  expect format_time(Moment.from_ms(time.min_millis) - 1s, utc) == "-0001-12-31 23:59:59"
+}
+
+fn local(utc_time: Str, zone_name: Str, later_by: Duration = 0s) -> Text {
+  moment = time.parse("{utc_time}Z") else panic("not a time")
+  format_time(moment + later_by, zone_named(zone_name))
+}
+
+test "clocks go forward at the exact moment" {
+  expect local("2027-03-14T07:00:00", "America/New_York", -1us) == "2027-03-14 01:59:59.999999"
+  expect local("2027-03-14T07:00:00", "America/New_York") == "2027-03-14 03:00:00"
+  expect local("1969-04-27T07:00:00", "America/New_York", -1us) == "1969-04-27 01:59:59.999999"
+  expect local("2011-12-30T10:00:00", "Pacific/Apia", -1s) == "2011-12-29 23:59:59"
+  expect local("2011-12-30T10:00:00", "Pacific/Apia") == "2011-12-31 00:00:00"
+}
+
+test "a local time may be outside the years 0 to 9999" {
+  expect local("0000-01-01T00:00:00", "America/New_York") == "-0001-12-31 19:03:58"
+  expect local("0000-01-01T00:00:00", "Asia/Tokyo", -87_658_200h) == "-10000-01-01 09:18:59"
+  expect local("9999-12-31T23:59:59", "Asia/Kolkata") == "10000-01-01 05:29:59"
+}
+
+test "summer time goes on after 9999" {
+  cycles = each(19..=44)
+  year = 2027 + 400 * cycles
+  later_by = 146_097 * 24h * cycles
+  expect local("2027-03-14T06:59:59", "America/New_York", later_by) == "{year}-03-14 01:59:59"
+  expect local("2027-03-14T07:00:00", "America/New_York", later_by) == "{year}-03-14 03:00:00"
+  expect local("2027-01-01T00:00:00", "Australia/Sydney", later_by) == "{year}-01-01 11:00:00"
+  expect local("2027-07-01T00:00:00", "Australia/Sydney", later_by) == "{year}-07-01 10:00:00"
 }
 
 test "a hop can run backward by thousands of years" {
@@ -73,15 +107,15 @@ test "a hop can run backward by thousands of years" {
 }
 
 test "a correction's note keeps its fraction, and its direction even at 0s" {
-  expect correction_note(stamp_at(60), Skew { direction: :slow, length: 500ms })
+  expect correction_note(stamp_at(60), Skew { direction: :slow, length: 500ms }, utc)
     == "  (read 1970-01-01 00:00:59.5, 500ms slow)"
-  expect correction_note(stamp_at(60), Skew { direction: :slow, length: 0s })
+  expect correction_note(stamp_at(60), Skew { direction: :slow, length: 0s }, utc)
     == "  (read 1970-01-01 00:01:00, 0s slow)"
 }
 
 test "a Date that was moved out of range has no note" {
   date_skew = Skew { direction: :fast, length: 80_000_000h }
-  expect evidence(Alert { sender: "db1", date: none, date_skew, route: [] }, 0s)
+  expect evidence(Alert { sender: "db1", date: none, date_skew, route: [] }, 0s, utc)
     == "    dated      (no readable Date)  db1\n"
 }
 

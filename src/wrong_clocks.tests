@@ -1,22 +1,6 @@
 // The owner's examples of senders, corrections and surveys, run through the real main.
-import server/scenarios { CommandResult, run_command }
-import ./main
-
-// `headers` has a blank line between one message's header and the next.
-fn archive_of(headers: Str) -> Text {
-  headers.split_text("\n\n")
-    .map(header => "From alerts@example.com Tue Jan  5 04:00:00 2027\n{header}\n\nbody\n\n")
-    .join("")
-}
-
-fn expect_run(options: Str, archive: Str, expected: CommandResult, clocks: Str = "") {
-  scenarios.run(
-    main.main,
-    autostart: false,
-    files: [("a.mbox", archive), ("clocks", clocks)],
-    () => { expect run_command("-t 30s {options} a.mbox") == expected },
-  )
-}
+import server/scenarios { CommandResult }
+import ./command { archive_of, expect_run }
 
 test "a dated row ends with the sender, if it has a name" with scenarios {
   archive = archive_of("""

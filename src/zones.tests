@@ -1,0 +1,141 @@
+// Examples of --zone, run through the real main.
+import server/scenarios { CommandResult, run_command }
+import ./command { archive_of, expect_run }
+import ./main
+
+const utc_timeline: [u8] = embed "../examples/outage.txt"
+const survey: [u8] = embed "../examples/survey.txt"
+
+const outage = archive_of("""
+  Received: from relay.example.com by inbox.example.com with ESMTP; Tue, 05 Jan 2027 03:12:21 +0000
+  Received: from web1.example.com by relay.example.com with ESMTP; Tue, 05 Jan 2027 03:12:20 +0000
+  Date: Tue, 05 Jan 2027 03:13:00 +0000
+  Subject: Checkout is returning 500s
+
+  Received: from lb1.example.com by inbox.example.com with ESMTP; Tue, 05 Jan 2027 03:14:02 +0000
+  Date: Tue, 05 Jan 2027 03:25:00 +0000
+  Subject: No healthy backends
+
+  Received: from filter.example.com by inbox.example.com with ESMTP; Tue, 05 Jan 2027 03:19:40 +0000
+  Received: from relay.example.com by filter.example.com with ESMTP; Tue, 05 Jan 2027 03:03:12 +0000
+  Received: from db1.example.com by relay.example.com with ESMTP; Tue, 05 Jan 2027 03:10:02 +0000
+  Date: Tue, 05 Jan 2027 03:10:00 +0000
+  Subject: Disk full on db1
+  """)
+
+test "windows, rows and conflicts are in the zone, and lengths stay as they are" with scenarios {
+  stdout = """
+    Timeline: 2 alerts (times in America/New_York, tolerance 30s)
+
+    2027-01-04 22:09:30 to 2027-01-04 22:10:30  #3  Disk full on db1
+        dated      2027-01-04 22:10:00  db1.example.com
+        trusted    2027-01-04 22:10:02  relay.example.com
+        discarded  2027-01-04 22:03:12  filter.example.com  (6m50s before the previous hop)
+        trusted    2027-01-04 22:19:40  inbox.example.com
+
+    2027-01-04 22:12:30 to 2027-01-04 22:12:50  #1  Checkout is returning 500s
+        dated      2027-01-04 22:13:00  web1.example.com
+        trusted    2027-01-04 22:12:20  relay.example.com
+        trusted    2027-01-04 22:12:21  inbox.example.com
+
+    Conflicting: 1 alert (not on the timeline)
+
+    #2  No healthy backends
+        dated      2027-01-04 22:25:00  lb1.example.com
+        trusted    2027-01-04 22:14:02  inbox.example.com
+        conflict   the trail goes back from 2027-01-04 22:25:00 to 2027-01-04 22:14:02, by more than twice the tolerance
+
+    """
+  expect_run("--zone America/New_York", outage, CommandResult { stdout })
+}
+
+test "one archive can span summer and winter" with scenarios {
+  archive = archive_of("""
+    Received: from db1.example.com by relay.example.com with ESMTP; Tue, 14 Jul 2026 21:59:52 +0000
+    Date: Tue, 14 Jul 2026 21:59:50 +0000
+    Subject: Summer outage
+
+    Received: from db1.example.com by relay.example.com with ESMTP; Thu, 31 Dec 2026 22:59:52 +0000
+    Date: Thu, 31 Dec 2026 22:59:50 +0000
+    Subject: Winter outage
+
+    Received: from web1.example.com by relay.example.com with ESMTP; Tue, 14 Jul 2026 12:00:00 +0000
+    Subject: No date
+    """)
+  stdout = """
+    Timeline: 3 alerts (times in Europe/Berlin, tolerance 30s)
+
+    (unknown)           to 2026-07-14 14:00:30  #3  No date
+        dated      (no readable Date)  web1.example.com
+        trusted    2026-07-14 14:00:00  relay.example.com
+
+    2026-07-14 23:59:20 to 2026-07-15 00:00:20  #1  Summer outage
+        dated      2026-07-14 23:59:50  db1.example.com
+        trusted    2026-07-14 23:59:52  relay.example.com
+
+    2026-12-31 23:59:20 to 2027-01-01 00:00:20  #2  Winter outage
+        dated      2026-12-31 23:59:50  db1.example.com
+        trusted    2026-12-31 23:59:52  relay.example.com
+
+    """
+  expect_run("--zone Europe/Berlin", archive, CommandResult { stdout })
+}
+
+test "what a clock read is in the zone, but the clocks file stays in UTC" with scenarios {
+  archive = archive_of("""
+    Received: from db1.example.com by relay.example.com with ESMTP; Tue, 05 Jan 2027 03:10:02 +0000
+    Date: Tue, 05 Jan 2027 03:00:00 +0000
+    Subject: Replica lag
+
+    Received: from db1.example.com by relay.example.com with ESMTP; Tue, 05 Jan 2027 08:30:02 +0000
+    Date: Tue, 05 Jan 2027 08:30:00 +0000
+    Subject: Replica caught up
+    """)
+  clocks = "db1.example.com slow 10m from 2027-01-05 02:30:00 until 2027-01-05 03:30:00\n"
+  stdout = """
+    Timeline: 2 alerts (times in Asia/Kolkata, tolerance 30s)
+
+    2027-01-05 08:39:30 to 2027-01-05 08:40:30  #1  Replica lag
+        dated      2027-01-05 08:40:00  db1.example.com  (read 2027-01-05 08:30:00, 10m0s slow)
+        trusted    2027-01-05 08:40:02  relay.example.com
+
+    2027-01-05 13:59:30 to 2027-01-05 14:00:30  #2  Replica caught up
+        dated      2027-01-05 14:00:00  db1.example.com
+        trusted    2027-01-05 14:00:02  relay.example.com
+
+    """
+  expect_run("--zone Asia/Kolkata --clocks clocks", archive, CommandResult { stdout }, clocks)
+}
+
+test "the default is UTC, whatever the machine's own zone is" with scenarios {
+  scenarios.run(main.main, autostart: false, () => {
+    expect run_command("{each("", "TZ=JST-9")} -t 30s {each("", "--zone UTC")}", input: outage)
+      == CommandResult { stdout: utc_timeline.utf8_lossy() }
+  })
+}
+
+test "a zone leaves a survey as it is" with scenarios {
+  expect_run("--zone America/New_York --survey", outage, CommandResult {
+    stdout: survey.utf8_lossy(),
+  })
+}
+
+test "the heading has an old name as it was given" with scenarios {
+  stdout = "Timeline: 0 alerts (times in US/Eastern, tolerance 30s)\n"
+  expect_run("--zone US/Eastern", "", CommandResult { stdout })
+}
+
+test "an unknown zone is named, before any file is read" with scenarios {
+  name = each(
+    "America/Gotham",
+    "america/new_york",
+    "America",
+    "localtime",
+    "/etc/localtime",
+    "JST-9",
+    "",
+  )
+  options = each("", "--survey", "--clocks missing")
+  stderr = "pager-timeline: --zone: no time zone is named \"{name}\"\n"
+  expect_run("--zone '{name}' {options}", outage, CommandResult { exit_code: 2, stderr })
+}
