@@ -1,7 +1,7 @@
 // Writes a timeline or a survey as text.
 import printf
 import time
-import zone { Zone }
+import zone { OffsetSeconds, Zone }
 import ./alert { Alert }
 import ./hops { Skew, Stamp, Tolerance }
 import ./survey
@@ -101,10 +101,23 @@ fn format_conflict(conflict: Conflict, zone: Zone) -> Text {
 // The calendar repeats itself after this long, down to its weekdays.
 const four_centuries = 146_097 * 24h
 
-// Writes what the zone's clocks show at `moment`.
+// Writes what the zone's clocks show at `moment`. If they show that twice, the offset says which
+// time it is. Otherwise a window could seem to end before it starts.
 fn format_time(moment: Moment, zone: Zone) -> Text {
-  offset = zone.offset_at(within_zone_rules(moment)).seconds
-  format_utc(moment + Duration.from_seconds(offset))
+  if zone.name() == "UTC" { return format_utc(moment) }  // This only saves time.
+
+  covered = within_zone_rules(moment)
+  offset = zone.offset_at(covered).seconds
+  shown = format_utc(moment + Duration.from_seconds(offset))
+  is_repeated = zone.to_moment(zone.to_local(covered)) is :ambiguous(_, _)
+  if is_repeated { "{shown} {format_offset(offset)}" } else { shown }
+}
+
+fn format_offset(offset: OffsetSeconds) -> Text {
+  sign = if offset < 0 { "-" } else { "+" }
+  size = offset.abs()
+  seconds = if size % 60 == 0 { "" } else { ":{(size % 60).zero_pad(2)}" }
+  "{sign}{(size / 3600).zero_pad(2)}:{(size / 60 % 60).zero_pad(2)}{seconds}"
 }
 
 // A Zone's clocks stop changing after 9999, and a window can end much later. So a late moment is

@@ -85,6 +85,26 @@ test "clocks go forward at the exact moment" {
   expect local("2011-12-30T10:00:00", "Pacific/Apia") == "2011-12-31 00:00:00"
 }
 
+test "just the times that clocks show twice have an offset" {
+  expect local("2026-11-01T05:00:00", "America/New_York", -1us) == "2026-11-01 00:59:59.999999"
+  expect local("2026-11-01T05:00:00", "America/New_York") == "2026-11-01 01:00:00 -04:00"
+  expect local("2026-11-01T06:00:00", "America/New_York", -1us)
+    == "2026-11-01 01:59:59.999999 -04:00"
+  expect local("2026-11-01T06:00:00", "America/New_York") == "2026-11-01 01:00:00 -05:00"
+  expect local("2026-11-01T07:00:00", "America/New_York", -1us)
+    == "2026-11-01 01:59:59.999999 -05:00"
+  expect local("2026-11-01T07:00:00", "America/New_York") == "2026-11-01 02:00:00"
+}
+
+test "a repeated time's offset may be zero, or have minutes or seconds" {
+  expect local("2026-10-25T01:00:00", "Europe/London") == "2026-10-25 01:00:00 +00:00"
+  expect local("2027-04-03T15:00:00", "Australia/Lord_Howe") == "2027-04-04 01:30:00 +10:30"
+  expect local("1883-11-18T17:00:00", "America/New_York", -1us)
+    == "1883-11-18 12:03:57.999999 -04:56:02"
+  expect local("1883-11-18T17:03:58", "America/New_York", -1us)
+    == "1883-11-18 12:03:57.999999 -05:00"
+}
+
 test "a local time may be outside the years 0 to 9999" {
   expect local("0000-01-01T00:00:00", "America/New_York") == "-0001-12-31 19:03:58"
   expect local("0000-01-01T00:00:00", "Asia/Tokyo", -87_658_200h) == "-10000-01-01 09:18:59"
@@ -97,6 +117,8 @@ test "summer time goes on after 9999" {
   later_by = 146_097 * 24h * cycles
   expect local("2027-03-14T06:59:59", "America/New_York", later_by) == "{year}-03-14 01:59:59"
   expect local("2027-03-14T07:00:00", "America/New_York", later_by) == "{year}-03-14 03:00:00"
+  expect local("2027-11-07T06:00:00", "America/New_York", later_by)
+    == "{year}-11-07 01:00:00 -05:00"
   expect local("2027-01-01T00:00:00", "Australia/Sydney", later_by) == "{year}-01-01 11:00:00"
   expect local("2027-07-01T00:00:00", "Australia/Sydney", later_by) == "{year}-07-01 10:00:00"
 }

@@ -81,6 +81,40 @@ test "one archive can span summer and winter" with scenarios {
   expect_run("--zone Europe/Berlin", archive, CommandResult { stdout })
 }
 
+test "no window, order or conflict reads backward when clocks go back" with scenarios {
+  archive = archive_of("""
+    Date: Sun, 1 Nov 2026 06:10:00 +0000
+    Subject: After
+
+    Received: from db1 by relay; Sun, 1 Nov 2026 06:00:01 +0000
+    Date: Sun, 1 Nov 2026 05:59:59 +0000
+    Subject: Across
+
+    Received: from lb1 by relay; Sun, 1 Nov 2026 05:58:00 +0000
+    Date: Sun, 1 Nov 2026 06:02:00 +0000
+    Subject: Fast clock
+    """)
+  stdout = """
+    Timeline: 2 alerts (times in America/New_York, tolerance 30s)
+
+    2026-11-01 01:59:29 -04:00 to 2026-11-01 01:00:29 -05:00  #2  Across
+        dated      2026-11-01 01:59:59 -04:00  db1
+        trusted    2026-11-01 01:00:01 -05:00  relay
+
+    2026-11-01 01:09:30 -05:00 to 2026-11-01 01:10:30 -05:00  #1  After
+        dated      2026-11-01 01:10:00 -05:00
+
+    Conflicting: 1 alert (not on the timeline)
+
+    #3  Fast clock
+        dated      2026-11-01 01:02:00 -05:00  lb1
+        trusted    2026-11-01 01:58:00 -04:00  relay
+        conflict   the trail goes back from 2026-11-01 01:02:00 -05:00 to 2026-11-01 01:58:00 -04:00, by more than twice the tolerance
+
+    """
+  expect_run("--zone America/New_York", archive, CommandResult { stdout })
+}
+
 test "what a clock read is in the zone, but the clocks file stays in UTC" with scenarios {
   archive = archive_of("""
     Received: from db1.example.com by relay.example.com with ESMTP; Tue, 05 Jan 2027 03:10:02 +0000
