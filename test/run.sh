@@ -34,6 +34,14 @@ expect_exit 0 "$PROGRAM" -t 30s --clocks "$examples/clocks.txt" "$examples/outag
 diff "$examples/corrected.txt" out
 diff /dev/null err
 
+# Only --zone chooses the zone.
+expect_exit 0 env TZ=Asia/Tokyo "$PROGRAM" -t 30s --zone America/New_York "$examples/outage.mbox"
+diff "$examples/new_york.txt" out
+expect_exit 0 env TZ=Asia/Tokyo "$PROGRAM" -t 30s "$examples/outage.mbox"
+diff "$examples/outage.txt" out
+expect_exit 2 "$PROGRAM" -t 30s --zone localtime "$examples/outage.mbox"
+expect_text err 'no time zone is named "localtime"'
+
 expect_exit 2 "$PROGRAM" -t 30s missing
 expect_text err 'no such file or folder'
 
