@@ -36,6 +36,33 @@ The tolerance is how far a trusted clock may be from the true time. `#3` is the 
 - A **window** starts at the Date minus the tolerance, or at `(unknown)` if there's no readable Date. It ends at the earliest of the Date and the trusted stamps, plus the tolerance.
 - An alert is **conflicting** if no time fits its Date and its trusted hops. A larger tolerance may put it on the timeline. It can also take an alert off, by trusting a hop that had been discarded.
 
+## Local time
+To compare the timeline with chat or pager logs, give `--zone` an IANA name:
+
+    tmp/main -t 30s --zone America/New_York examples/outage.mbox
+
+That begins:
+
+```
+Timeline: 2 alerts (times in America/New_York, tolerance 30s)
+
+2027-01-04 22:09:30 to 2027-01-04 22:10:30  #3  Disk full on db1
+    dated      2027-01-04 22:10:00  db1.example.com
+    trusted    2027-01-04 22:10:02  relay.example.com
+    discarded  2027-01-04 22:03:12  filter.example.com  (6m50s before the previous hop)
+    trusted    2027-01-04 22:19:40  inbox.example.com
+```
+
+Each time is what a clock in that zone showed at that moment, with summer time where it applies. The windows, discards, conflicts and order are the same as in UTC, and so are lengths of time and a survey. Without `--zone`, times are in UTC. The machine's own zone is never used.
+
+**The times in a clocks file stay in UTC,** even with `--zone`. So take a correction's `from` and `until` from a timeline that's printed without it.
+
+When clocks go back, they show some times twice. Those are followed by their offset from UTC, so this window is one minute long:
+
+    2026-11-01 01:59:30 -04:00 to 2026-11-01 01:00:30 -05:00
+
+The zones' rules are built into the program. If a country changes its rules, rebuild with a version of Stet that has the new ones.
+
 ## Finding and correcting wrong clocks
 A fast clock makes its alerts conflict, and a slow one places them too early. You can correct those clocks without widening every window.
 
@@ -96,7 +123,7 @@ Timeline: 3 alerts (times in UTC, tolerance 30s)
 **A sender's name is only its own word.** It's the name that the sender gave to the first relay, or that relay's own name if the alert began there. Nothing checks it. A host that gives another's name gets that host's corrections, and counts as that host in a survey.
 
 ## Exit codes and size
-The exit code is 0 if the report was printed, even with conflicts or warnings, 2 for a bad option, a bad line of corrections or a file that can't be read, 3 if output was lost, and 141 if a pipe's reader went away, as with `| head`. A million alerts take about 8 seconds and 400 MB, or 10 seconds with a thousand corrections. [NOTES.md](NOTES.md) has the choices that were made where the spec is silent.
+The exit code is 0 if the report was printed, even with conflicts or warnings, 2 for a bad option (such as an unknown zone), a bad line of corrections or a file that can't be read, 3 if output was lost, and 141 if a pipe's reader went away, as with `| head`. A million alerts take about 8 seconds and 400 MB, or 10 seconds with a thousand corrections. A zone adds about 15% to the time. [NOTES.md](NOTES.md) has the choices that were made where the spec is silent.
 
 ## What's proved
 For any alerts, once their Dates and stamps have been read, and for any tolerance:
@@ -121,6 +148,7 @@ The proofs cover correcting one alert, and making a timeline from a list of aler
 - **Reading a header:** its Date, its subject, its sender, and each hop's host and stamp.
 - **Passing on the `--tolerance` option, and printing.** The command's whole output is compared with a slow model that tries every second, on generated archives and on every route of three hops from a few stamps.
 - **Reading the clocks file, applying it to every alert, the warnings and the notes on corrected rows.** On generated archives and corrections, in two orders, the command's whole output is compared with its output for an archive that right clocks wrote.
+- **Printing in a zone.** On generated archives that span a change of clocks, the command's whole output is compared with its UTC output, with each time rewritten by a slow model. Examples cover the exact ends of a repeated hour, and years before 0 and after 9999.
 - **The survey,** which is compared with a slow model.
 
-The built program is also run on large archives, up to a million alerts with a thousand corrections. The tolerance's range and each stamp's years are checked as they're read.
+The built program is also run on large archives, up to a million alerts with a thousand corrections or a zone. The tolerance's range and each stamp's years are checked as they're read.
