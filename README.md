@@ -127,21 +127,23 @@ The exit code is 0 if the report was printed, even with conflicts or warnings, 2
 
 ## What's proved
 For any alerts, once their Dates and stamps have been read, and for any tolerance:
-- A hop is discarded exactly when it runs backward by more than the tolerance.
-- An alert's window comes from its own Date and trusted hops, at that tolerance, and holds exactly the times at which it could have been sent. So if those clocks are within the tolerance, the true time is in the window, and none could be narrower.
+- A hop is discarded exactly when its stamp is earlier than the hop before it by more than the tolerance.
+- An alert's window holds exactly the sending times that fit its own Date and trusted hops, so none could be narrower. If the sender's clock and the trusted hops' clocks are within the tolerance, the true time is in the window.
 - A window never starts after it ends.
-- An alert is conflicting exactly when no time fits. If every clock on its route is within the tolerance, it's on the timeline with its true time in its window, whichever hops are discarded.
-- A conflict names two of the alert's own readings that can't both be within the tolerance. They're the first trusted hop that clashes with anything before it, and the latest reading before that hop.
+- An alert is conflicting exactly when no time fits. That never happens if the sender's clock and every relay's are within the tolerance, whichever hops are discarded.
+- A conflict names two of the alert's own readings that can't both be within the tolerance. One is the first trusted stamp that clashes with the Date or a trusted stamp before it. The other is whichever of those shows the latest time.
 - Every alert is either on the timeline or conflicting, and only once.
-- The timeline is in order of window start, and then of archive position. Conflicting alerts are in archive order.
+- The timeline is in order of window start, with unknown starts first, and then of archive position. Conflicting alerts are in archive order.
 
 For any corrections, once their lines have been read:
-- A correction is refused exactly when its period overlaps one that was accepted for that host.
+- A correction is refused for an overlap exactly when its period overlaps one that was accepted for that host.
 - Each Date and stamp is moved once, by the one correction for its own host and period, or else not at all. The order of the corrections makes no difference. A reading becomes unreadable exactly when it's moved outside the years 0 to 9999.
-- A corrected alert has the same discards, and the same window or conflict, as one with the times that right clocks would have written. The timeline's order depends only on those windows and on archive position.
-- If the trusted clocks are within the tolerance once corrected, the true time is in the window.
+- A corrected alert has the same discards, window or conflict, and place in the order as if its clocks had written the corrected times.
+- If the sender's clock and the trusted hops' clocks are within the tolerance once corrected, the true time is in the window.
 
-The proofs cover correcting one alert, and making a timeline from a list of alerts, before it's written as text.
+**Nothing proves that a clock is within the tolerance, or that a correction is right.** A "trusted" hop is just one that wasn't discarded. If the sender's clock is ten minutes slow, its alert is placed ten minutes early with no warning, so survey the archive first.
+
+The proofs cover correcting one alert, and making a timeline from a list of alerts. Reading the files, deciding which host gave each Date and stamp, and printing, in any zone, are only tested.
 
 ## What's only tested
 - **Splitting the archive into alerts,** so that none is lost or added on the way to that list. Generated messages are stored and read back. The tests have duplicates, deleted messages, From lines in bodies, true and false Content-Length fields, and a message that's cut short at each of its bytes. NOTES.md says where an mbox is ambiguous.
