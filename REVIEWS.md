@@ -1,5 +1,50 @@
 # Reviews
 
+## 2027-01-07, a second look (a03dc15)
+Two small bugs were found, both in hosts' names and both on unusual input. The code hasn't changed since the review below, so its bug and its questions are still open.
+
+### Bug: a relay with no name is called `with`
+Run `tmp/main -t 30s --survey` on:
+
+```
+From a@example.com
+Received: from db1 by (unknown) with SMTP; 5 Jan 2027 03:10:01 +0000
+Date: 5 Jan 2027 03:10:00 +0000
+```
+
+- **The right answer** is `Survey: 0 links`. The relay gave no name, and NOTES.md leaves out a step if either host has none. The timeline should say `(unnamed relay)`, as it does without `with SMTP`.
+- **The program** prints the link `db1 -> with  1 step  1s to 1s`, and the timeline has `trusted  2027-01-05 03:10:01  with`. So all such relays count as one host in a survey. The window is right.
+
+Likewise, `by (Postfix, from userid 0) id 4F2` names both the relay and the sender `id`.
+
+### Bug: a name that isn't UTF-8 depends on the body's charset
+Make two alerts from one host, whose name has a Latin-1 byte:
+
+```
+H='From a@example.com\nReceived: from caf\351 by mx; 5 Jan 2027 03:10:01 +0000\nDate: 5 Jan 2027 03:00:00 +0000\n'
+printf "$H\n${H}Content-Type: text/plain; charset=iso-8859-1\n" | tmp/main -t 30s --survey
+```
+
+- **The right answer** is one link of 2 steps. The two Received fields are the same, and NOTES.md says that such bytes are read as U+FFFD.
+- **The program** prints two links, from `café` and from `caf�`. The correction `café slow 10m` then moves #2 and leaves #1 ten minutes early, with no warning.
+
+### For the owner to decide
+Each of these follows a ticket or NOTES.md. The first three can leave an alert ten minutes early, and are likelier to be met than either bug.
+1. **Should the survey flag a clock that was slow for only part of the archive?** With one good alert from db1 and one that's ten minutes slow, it prints `db1 -> relay  2 steps  1s to 10m1s`, without `suspect`, and sorts it among the healthy links. Only the least gap counts, so one good alert hides any number of slow ones. README.md offers the survey as the way to catch a slow sender, and doesn't mention this.
+2. **Should more mailers' fields count as local, or name their sender?** This is the trouble that `with local-…` was settled for. Say that db1 is ten minutes wrong, and the bottom field is one of these:
+   - dma's `from root (uid 0) … by db1`, or IIS's `from mail pickup service by db1`. The sender is `root` or `mail`, so correcting db1 moves its stamp but not its Date. The window stays early with no warning if db1 is slow, and the alert conflicts if it's fast.
+   - qmail's `from unknown (HELO db1) … by relay`. The sender is `unknown`, though it gave its name. All such hosts share one link, where a good one hides a slow one.
+   - qmail's `(qmail 123 invoked by uid 0)`, or nullmailer's, with `from db1 by relay` above it. That hop and the sender have no name, so the survey says `0 links` and no correction can match.
+3. **What should a correction do when a fast clock was set back?** If db1 was ten minutes fast until 03:30, it read 03:30 to 03:40 twice. `db1 fast 10m until 2027-01-05 03:40:00` also moves a good alert from 03:35 to 03:25, with no warning, and a second survey flags nothing. An earlier `until` leaves bad alerts uncorrected instead.
+4. **Should `--zone EST` get a warning?** It's an IANA name with no summer time, so 16:00 UTC in July is printed as 11:00, an hour behind New York's logs. `--zone CET` does follow summer time.
+
+### What was tried
+- **The 18 zones that the last review couldn't confirm** differ in their data, and not through the program. Given the program's own zone data, Python's zoneinfo agreed on all 598 zones, at about 280,000 times. Those were at, and a microsecond either side of, every listed change of clocks, the ends of each repeated hour, and the changes in eight years from 2026 to 9998.
+- **Archives from another writer:** 1,500 archives of 9,715 messages from Python's email package, stored by its mailbox package or in Mutt's way, and piped in ragged pieces. They had folded and encoded subjects, attached messages, From lines in bodies and CR LF. Every count, subject, sender and time was right.
+- **Odd text:** 22 declared charsets against raw bytes in a header, about 140 forms of date and 39 zone abbreviations, 40 separators and lookalikes, and 34 lengths as both a tolerance and a correction. RFC 5322's obsolete `09 : 55 : 00`, with spaces, is shown as unreadable.
+- **Files:** a gzipped, UTF-16, CR-only or MMDF archive, one with a byte order mark, a lone message with no separator, a folder and a closed standard input are each refused with exit code 2. A closed or full standard error doesn't stop the report.
+- **Size:** a million different senders took 4 to 5 seconds, as a timeline or a survey, and 8 seconds with a million corrections. A million false Content-Length fields took 2 seconds. A 400 MB line, and 40,000 hops in one header, each took under a second.
+
 ## 2027-01-07, after `--zone` (a732ddb)
 One small bug was found, in splitting the archive. None was found in windows, corrections, surveys or zones.
 
