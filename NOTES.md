@@ -14,6 +14,7 @@
 8. Each reading is corrected at most once, by the line for its own host and period, whatever the order of the lines.
 9. A zone changes only how times are written. Every alert has the same window, discards or conflict as in UTC.
 10. Each printed time is right for its own moment, even where one archive spans winter and summer.
+11. Correcting a host moves a Date exactly when that host is the alert's sender, and the period fits.
 
 ## Other rules
 ### Windows and hops
@@ -42,6 +43,7 @@
 
 ### Names
 - A Date comes from the sender's clock. The sender is the name after "from" in the bottom Received field, stamped or not. If that field doesn't begin with "from", or the name is `localhost`, or it says `with local` or any `with local-…`, the sender is the field's own relay. Comments and case are ignored in deciding.
+- README.md gives three more signs of a relay's own mail, which come before the field's `by`. A field with no `by` has none of them. Anything in square brackets counts as an address, so `[unknown]` is one that isn't loopback. A nested comment counts as a comment.
 - The sender has no name if there's no Received field, or if "from" is followed by nothing but the relay's own clause, as in `from (unknown) by mx`.
 - Bytes in a name that aren't UTF-8 are read as U+FFFD, so names that differ only in those bytes are one host.
 - A `dated` row ends with the sender, if it has a name, even when the Date is unreadable.

@@ -122,6 +122,13 @@ Timeline: 3 alerts (times in UTC, tolerance 30s)
 
 **A sender's name is only its own word.** It's the name that the sender gave to the first relay, or that relay's own name if the alert began there. Nothing checks it. A host that gives another's name gets that host's corrections, and counts as that host in a survey.
 
+An alert is taken to have begun on its first relay if the bottom Received field names no other source (NOTES.md has those forms), or if before its `by`, ignoring case:
+- there are addresses in square brackets, comments included, and all are loopback (`127.…`, `::1` or `IPv6:::1`), or
+- a comment's first word is `uid`, as in dma's `from root (uid 0)`, or
+- the words are IIS's `from mail pickup service`.
+
+That can be wrong either way. Mail that reaches a relay through a tunnel or a local proxy looks like the relay's own, so its Date gets the relay's correction and not its real sender's. A host's mail to its own network address, or to `[::ffff:127.0.0.1]`, isn't recognized, and keeps the name that it gave. The `dated` row shows which sender was chosen.
+
 ## Exit codes and size
 The exit code is 0 if the report was printed, even with conflicts or warnings, 2 for a bad option (such as an unknown zone), a bad line of corrections or a file that can't be read, 3 if output was lost, and 141 if a pipe's reader went away, as with `| head`. A million alerts take about 8 seconds and 400 MB, or 10 seconds with a thousand corrections. A zone adds about 15% to the time. [NOTES.md](NOTES.md) has the choices that were made where the spec is silent.
 
@@ -147,7 +154,7 @@ The proofs cover correcting one alert, and making a timeline from a list of aler
 
 ## What's only tested
 - **Splitting the archive into alerts,** so that none is lost or added on the way to that list. Generated messages are stored and read back. The tests have duplicates, deleted messages, From lines in bodies, true and false Content-Length fields, and a message that's cut short at each of its bytes. NOTES.md says where an mbox is ambiguous.
-- **Reading a header:** its Date, its subject, its sender, and each hop's host and stamp.
+- **Reading a header:** its Date, its subject, its sender, and each hop's host and stamp. On generated Received fields, a correction has to move the Date exactly when its host is the sender and its period fits.
 - **Passing on the `--tolerance` option, and printing.** The command's whole output is compared with a slow model that tries every second, on generated archives and on every route of three hops from a few stamps.
 - **Reading the clocks file, applying it to every alert, the warnings and the notes on corrected rows.** On generated archives and corrections, in two orders, the command's whole output is compared with its output for an archive that right clocks wrote.
 - **Printing in a zone.** On generated archives that span a change of clocks, the command's whole output is compared with its UTC output, with each time rewritten by a slow model. Examples cover the exact ends of a repeated hour, and years before 0 and after 9999.

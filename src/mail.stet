@@ -81,14 +81,50 @@ fn read_sender(value: [u8]) -> Text {
   bare = blank_comments(value)
   clauses = bare.cut_last(';').0
   words = clauses.words().map(word => word.cut(';').0)
-  if not has_word(words, 0, "from") or has_word(words, 1, "localhost") or says_with_local(words) {
-    return receiving_host(clauses)
-  }
+  began_on_relay = not has_word(words, 0, "from")
+    or has_word(words, 1, "localhost")
+    or says_with_local(words)
+    or has_local_source(value, clauses)
+  if began_on_relay { return receiving_host(clauses) }
 
   // If the sender gave no name, the relay's own clause comes next. But it could call itself "by".
   name = words.get(1) else return ""
-  if has_word(words, 1, "by") and word_after_by(words[2..]) is none { return "" }
+  if find_by(words) == 1 { return "" }
   name.utf8_lossy()
+}
+
+// Whether what comes before the field's "by" says that the mail came from the relay's own machine.
+// `clauses` is the start of `value`, with its comments blanked.
+fn has_local_source(value: [u8], clauses: [u8]) -> Bool {
+  words = clauses.words().list()
+  by = find_by(words) else return false
+  relay_clauses = clauses.words_n(by + 1)[by]
+  source = value[..clauses.trim_end().size - relay_clauses.size]
+  has_only_loopback_addresses(source)
+    or has_uid_comment(source)
+    or (by == 4 and words[..by].join(" ").equals_no_case_ascii("from mail pickup service"))
+}
+
+// A remote sender can call itself [127.0.0.1], but then the relay adds its real address.
+fn has_only_loopback_addresses(source: [u8]) -> Bool {
+  var addresses = List<[u8]>()
+  for after_bracket in source.split('[').list()[1..] {
+    if after_bracket.cut(']') is (address, some(_)) { addresses.push(address) }
+  }
+
+  not addresses.is_empty() and addresses.all(address => is_loopback(address))
+}
+
+fn is_loopback(address: [u8]) -> Bool {
+  address.starts_with("127.") or address == "::1" or address.equals_no_case_ascii("IPv6:::1")
+}
+
+const ends_comment_word = ascii_set(" \t\r\n()")
+
+fn has_uid_comment(source: [u8]) -> Bool {
+  find_comments(source).any(((start, end)) => {
+    source[start + 1..end].trim_start().cut_in(ends_comment_word).0.equals_no_case_ascii("uid")
+  })
 }
 
 // Exim also writes "with local-esmtp" and the like for mail from its own machine.
@@ -114,41 +150,53 @@ fn read_stamp(value: [u8]) -> Stamp? {
 
 fn receiving_host(clauses: [u8]) -> Text {
   words = clauses.words().list()
-
-  // The sending host chooses the name after "from". It could call itself "by", or give no name.
-  has_sender = words.size >= 2 and words[0].equals_no_case_ascii("from")
-  past_sender = if has_sender { words[2..] } else { words[..] }
-  host = word_after_by(past_sender) else word_after_by(words) else return ""
+  by = find_by(words) else return ""
+  host = words.get(by + 1) else return ""
   host.cut(';').0.utf8_lossy()
 }
 
-fn word_after_by(words: [[u8]]) -> [u8]? {
-  at = try words.find_where(word => word.equals_no_case_ascii("by"))
-  try words.get(at + 1)
+// Returns the position of the word that begins the relay's own clause.
+fn find_by(words: [[u8]]) -> Size? {
+  // The sending host chooses the name after "from". It could call itself "by", or give no name.
+  if has_word(words, 0, "from") {
+    for at in 2..words.size - 1 {
+      if has_word(words, at, "by") { return at }
+    }
+  }
+
+  words.find_where(word => word.equals_no_case_ascii("by"))
 }
 
-// Replaces every byte of a comment with a space. Comments nest, and may hold a semicolon or "by".
-// A parenthesis that's never closed begins none, or one in the sender's name could hide the stamp.
+// Replaces every byte of a comment with a space, and so too a parenthesis that's never closed.
 fn blank_comments(value: [u8]) -> List<u8> {
-  var bare = copy value, open = List<Size>(), outermost = List<(Size, Size)>(), is_escaped = false
+  var bare = copy value, blanked_from = value.size
+  for (start, end) in reverse find_comments(value) {
+    if start > blanked_from { continue }  // It's nested in the last one.
+    for at in start..=end { bare[at] = ' ' }
+    blanked_from = start
+  }
+
+  for edit byte in bare {
+    if byte == '(' { byte = ' ' }
+  }
+
+  bare
+}
+
+// Returns the positions of each comment's parentheses, in the order that they close. Comments nest,
+// and may hold a semicolon or "by". A parenthesis that's never closed begins none, or one in the
+// sender's name could hide the stamp.
+fn find_comments(value: [u8]) -> List<(Size, Size)> {
+  var comments = List<(Size, Size)>(), open = List<Size>(), is_escaped = false
   for at, byte in value {
     if byte == '(' and not is_escaped {
       open.push(at)
-      bare[at] = ' '
     } else if byte == ')' and not is_escaped and open.pop() is some(start) {
-      while outermost.last() is some((inner_start, _)) and inner_start > start {
-        _ = outermost.pop()
-      }
-
-      outermost.push((start, at))
+      comments.push((start, at))
     }
 
     is_escaped = byte == '\\' and not is_escaped and not open.is_empty()
   }
 
-  for (start, end) in outermost {
-    for at in start..=end { bare[at] = ' ' }
-  }
-
-  bare
+  comments
 }

@@ -161,7 +161,7 @@ test "the sender is the name after from" {
   clauses = each(
     "from Web1 by mx",
     "FROM Web1",
-    "(a comment) from (another)Web1(localhost [127.0.0.1])\n\tby mx",
+    "(a comment) from (another)Web1(localhost [192.0.2.1])\n\tby mx",
     "from Web1 by mx (with local)",
     "from Web1 by local with smtp",
     "from Web1 by localhost with localhost",
@@ -169,12 +169,17 @@ test "the sender is the name after from" {
     "from Web1 by mx with non-local",
     "from Web1 by local-mx with smtp (with local-esmtp)",
     "from Web1; by mx; id 4F2",
+    "from Web1 ([127.0.0.1]) (uid 0)",
+    "from Web1 (uid 0 by mx",
+    "from Web1 ([127.0.0.1) by mx",
+    "from Web1 ([127.0.0.1] [unknown]) by mx",
+    "from Web1 ([127.0.0.1 (web1 [192.0.2.1])) by mx",
   )
   expect sender_of(clauses) == "Web1"
 }
 
 test "a sender's name may look like something else" {
-  name = each("by", "from", "with", "local", "localhost.example.com", "[127.0.0.1]")
+  name = each("by", "from", "with", "local", "localhost.example.com", "[192.0.2.1]")
   expect sender_of("from {name} by mx") == name
 }
 
@@ -192,6 +197,10 @@ test "an alert that began on its first relay has that relay as its sender" {
     "from root by Mx with local-esmtp",
     "from root by Mx with Local-BSMTP (Exim 4.96)",
     "from root by Mx with local-spam-scanned id 4F2",
+    "(a comment) from (another)Web1(localhost [127.0.0.1])\n\tby Mx",
+    "from [127.0.0.1] by Mx",
+    "from root (uid 0)by Mx",
+    "from mail (a comment) pickup service by Mx",
   )
   expect sender_of(clauses) == "Mx"
 }
