@@ -1,0 +1,111 @@
+// Compares the command with a slow model of where alerts begin and which may hide another. The
+// model uses none of the program's code. It keeps each body as a list of lines, and searches that.
+import server/scenarios { CommandResult, run_command }
+import ./main
+
+const good_separator = "From a@example.com Tue Jan  5 03:10:02 2027"
+
+// What's written where a message should begin.
+table Start  | text: Str                                      | is_separator: Bool {
+  good       | "From a@example.com Tue Jan  5 03:10:02 2027"  | true
+  address    | "From a@example.com"                           | true
+  no_date    | "From MAILER-DAEMON"                           | false
+  short_year | "From a@example.com Tue Jan  5 03:10:02 27"    | false
+  joined     | "no endingFrom a@example.com Tue Jan  5 03:10:02 2027" | false
+  quoted     | ">From a@example.com Tue Jan  5 03:10:02 2027" | false
+}
+
+table Field  | text: Str | is_received: Bool = false {
+  date       | "Date: 5 Jan 2027 03:10:00 +0000"
+  received   | "Received: from db1 by relay; 5 Jan 2027 03:10:01 +0000" | true
+  obsolete   | "RECEIVED :From db2 by relay; 5 Jan 2027 03:10:02 +0000" | true
+  subject    | "Subject: From dma"
+  x_received | "X-Received: by relay"
+  sender     | "From: cron@example.com"
+}
+
+table Prose | text: Str {
+  blank     | ""
+  words     | "Received 12 errors from db1"
+  from      | "> quoted: From here on"
+  indented  | " Received: by relay"
+}
+
+data Mail { start: Start, header: List<Field>, body: List<Prose> }
+
+fn Mail.lines(self) -> List<Text> {
+  [@start.text] + @header.map(field => field.text) + [""] + @body.map(line => line.text)
+}
+
+// An alert, as the model reads it.
+data Found { header: List<Field>, body: List<Text> }
+
+fn begins_alert(mail: Mail) -> Bool { mail.start.is_separator }
+
+fn alerts_in(mails: [Mail]) -> List<Found> {
+  var found = List<Found>()
+  for mail in mails {
+    if found.is_empty() or begins_alert(mail) {
+      found.push(Found { header: mail.header, body: mail.body.map(line => line.text) })
+    } else {
+      found[found.size - 1].body += mail.lines()
+    }
+  }
+
+  found
+}
+
+fn may_hide_another(body: [Text]) -> Bool {
+  for at, line in body {
+    if not line.contains("From ") or line.starts_with(">") { continue }
+    for below in body[at + 1..] {
+      if below == "" { break }
+      if Field.all.any(field => field.is_received and field.text == below) { return true }
+    }
+  }
+
+  false
+}
+
+fn warnings(alerts: [Found]) -> Text {
+  var text = ""
+  for index, alert in alerts {
+    if may_hide_another(alert.body) {
+      text.add("pager-timeline: warning: alert #{index + 1} may hide another\n")
+    }
+  }
+
+  text
+}
+
+fn archive_of(mails: [Mail], newline: Str) -> Text {
+  mails.flat_map(mail => mail.lines()).map(line => line + newline).join("")
+}
+
+test "the report has just the alerts that begin, and names each that may hide another" (
+  first_header: List<Field>,
+  later: List<Mail>,
+) with scenarios {
+  mails = [Mail { start: :good, header: first_header, body: [] }] + later
+  alerts = alerts_in(mails)
+  tidy = alerts.map(alert => Mail { start: :good, header: alert.header, body: [] })
+  options = each("-t 30s", "-t 30s --survey")
+  scenarios.run(main.main, autostart: false, () => {
+    stdout = run_command(options, input: archive_of(tidy, "\n")).stdout
+    expect run_command(options, input: archive_of(mails, each("\n", "\r\n")))
+      == CommandResult { stdout, stderr: warnings(alerts) }
+  })
+}
+
+test "wherever a body is cut, the archive that's joined to it loses no alert without a word"
+    with scenarios {
+  header = "{good_separator}\nSubject: a\n\n"
+  body = "From the logs:\n\nFrom 10.0.0.1:8080 we got 1200 errors\n12 > 10\n\n"
+  second = "{good_separator}\nReturn-Path: <>\nReceived: by mx; soon\nSubject: Second\n\nbody\n"
+  scenarios.run(main.main, autostart: false, () => {
+    for size in 0..=body.size {
+      outcome = run_command("-t 30s", input: header + body.first_bytes(size) + second)
+      expect outcome.stdout.contains("Second") != outcome.stderr.contains("may hide another")
+    }
+  })
+}
