@@ -38,7 +38,9 @@
 - A quoted separator in a header, as in ">From root …", is skipped.
 - A field whose last line has no line ending isn't read, since half of a time can look like another time.
 - A separator inside a body's Content-Length begins an alert, unless the length ends where a message does and no Date, Received or Subject field follows the line. So a whole message that's pasted unquoted into a body shows as an alert of its own.
-- A damaged archive gets no warning. One that's cut short is read as far as it goes, and if the cut falls between two lines of a field, the first part passes for the whole. A message whose separator is malformed becomes part of the message before it.
+- An archive that's cut short is read as far as it goes, with no warning. If the cut falls between two lines of a field, the first part passes for the whole.
+- A message whose separator is malformed becomes part of the message before it. README.md says when that gets a warning. There, `From ` has to match in case and `Received` needn't, and a line of spaces isn't blank. The warnings are in archive order, ahead of any about the clocks file.
+- The folder's own data has no position, so its warning is "the folder's own data may hide an alert".
 - A header's line that isn't a field continues the field above it if the header goes on to end properly. Otherwise, or if it's the first line, it begins the body, and any Date or hops below it aren't seen.
 
 ### Names

@@ -129,6 +129,18 @@ An alert is taken to have begun on its first relay if the bottom Received field 
 
 That can be wrong either way. Mail that reaches a relay through a tunnel or a local proxy looks like the relay's own, so its Date gets the relay's correction and not its real sender's. A host's mail to its own network address, or to `[::ffff:127.0.0.1]`, isn't recognized, and keeps the name that it gave. The `dated` row shows which sender was chosen.
 
+## Where an alert begins
+An mbox has a separator before each message, such as `From alerts@example.com Tue Jan  5 03:10:02 2027`. A body can have such a line too, and a separator can be damaged, so splitting an archive can't always be right.
+
+**An alert can be hidden in the one before it.** That happens after a malformed separator such as `From MAILER-DAEMON`, or after `cat a.mbox b.mbox` if a's last line has no ending. So if a line of an alert's body has `From ` in it, doesn't begin with `>`, and has a Received field below it before any blank line, standard error says, once for that alert and with `--survey` too:
+
+    pager-timeline: warning: alert #2 may hide another
+
+The report and the exit code stay the same. Look at that message, and if it does hide one, give that a proper separator on a line of its own.
+- A header that's pasted or forwarded in a body can get the warning, though nothing is lost.
+- There's no warning if the hidden alert has no Received field, or if its separator is on a line that begins with `>`.
+- Nor is there if an archive was cut inside a header and then joined to another. The two headers make one alert, with hops from both.
+
 ## Exit codes and size
 The exit code is 0 if the report was printed, even with conflicts or warnings, 2 for a bad option (such as an unknown zone), a bad line of corrections or a file that can't be read, 3 if output was lost, and 141 if a pipe's reader went away, as with `| head`. A million alerts take about 8 seconds and 400 MB, or 10 seconds with a thousand corrections. A zone adds about 15% to the time. [NOTES.md](NOTES.md) has the choices that were made where the spec is silent.
 
@@ -153,7 +165,7 @@ For any corrections, once their lines have been read:
 The proofs cover correcting one alert, and making a timeline from a list of alerts. Reading the files, deciding which host gave each Date and stamp, and printing, in any zone, are only tested.
 
 ## What's only tested
-- **Splitting the archive into alerts,** so that none is lost or added on the way to that list. Generated messages are stored and read back. The tests have duplicates, deleted messages, From lines in bodies, true and false Content-Length fields, and a message that's cut short at each of its bytes. NOTES.md says where an mbox is ambiguous.
+- **Splitting the archive into alerts,** so that none is lost or added on the way to that list. Generated messages are stored and read back. The tests have duplicates, deleted messages, From lines in bodies, true and false Content-Length fields, and a message that's cut short at each of its bytes. On generated archives with damaged separators, the report and the warnings are compared with a slow model's. NOTES.md says where an mbox is ambiguous.
 - **Reading a header:** its Date, its subject, its sender, and each hop's host and stamp. On generated Received fields, a correction has to move the Date exactly when its host is the sender and its period fits.
 - **Passing on the `--tolerance` option, and printing.** The command's whole output is compared with a slow model that tries every second, on generated archives and on every route of three hops from a few stamps.
 - **Reading the clocks file, applying it to every alert, the warnings and the notes on corrected rows.** On generated archives and corrections, in two orders, the command's whole output is compared with its output for an archive that right clocks wrote.

@@ -5,57 +5,83 @@ import extra/mime
 import ./alert { Alert }
 import ./mail
 
+// `hiding_places` has the position, from 1, of each alert whose body may hide another, in order.
+// There, 0 stands for the folder's own data.
+pub data Contents { alerts: List<Alert>, hiding_places: List<Size> }
+
 // `next_chunk` returns the archive a piece at a time, and then none. Only one message is in memory
 // at a time, and an alert keeps nothing of its body.
-pub fn read<E>(next_chunk: fn() -> List<u8>? fails E) -> List<Alert> {
-  var reader = mbox.Reader.new(), alerts = List<Alert>(), lengths = StatedLengths {}
+pub fn read<E>(next_chunk: fn() -> List<u8>? fails E) -> Contents {
+  var reader = mbox.Reader.new(), candidates = Candidates {}, lengths = StatedLengths {}
   reader.max_message_bytes = system.no_limit
 
   // A sender can write Content-Length, and a reader that trusted it could swallow later alerts.
   reader.trusts_content_length = false
   reader.keeps_quoting = true  // That field counts the bytes as they're stored.
-  var is_first = true
   while reader.next(() => next_chunk()) is some(message) {
     headers = mail.read_headers(message.bytes)
-    if not (is_first and is_folder_data(message, headers)) {
-      if not mail.has_alert_field(headers) { lengths.doubtful.push(alerts.size) }
-      alerts.push(mail.read_alert(headers))
+    index = candidates.alerts.size
+    candidates.alerts.push(mail.read_alert(headers))
+    if index == 0 and is_folder_data(message, headers) {
+      candidates.rejected.add(index)
+    } else if not mail.has_alert_field(headers) {
+      lengths.doubtful.push(index)
+      if mail.has_received_before_blank(message.bytes) { candidates.hiding_if_rejected.add(index) }
     }
 
-    is_first = false
+    if mail.may_hide_alert(mail.body(message.bytes, headers)) { candidates.hiding.add(index) }
     if unread_body_bytes(message, headers) is some(unread) {
-      _ = lengths.first_covered.get_or_insert(reader.offset() + unread, alerts.size)
+      _ = lengths.first_covered.get_or_insert(reader.offset() + unread, index + 1)
     }
 
-    lengths.confirm_at(reader.offset())
+    lengths.confirm_at(reader.offset(), edit candidates.rejected)
   }
 
-  var index = -1
+  candidates.into_contents()
+}
+
+// All that the mbox reader took for a message. The sets hold indexes into `alerts`.
+type Candidates {
+  alerts: List<Alert> = [],
+  rejected: Set<Int> = Set(),            // the folder's own data, and parts of an earlier body
+  hiding: Set<Int> = Set(),              // those whose bodies may hide an alert
+  hiding_if_rejected: Set<Int> = Set(),  // those whose From lines may, if they're lines of a body
+}
+
+fn Candidates.into_contents(take self) -> Contents {
+  var alerts = take @alerts, hiding_places = List<Size>(), index = 0, position = 0
   alerts.retain(_ => {
+    is_alert = not @rejected.has(index)
+    if is_alert { position += 1 }
+    if @hiding.has(index) or (not is_alert and @hiding_if_rejected.has(index)) {
+      hiding_places.push(position)
+    }
+
     index += 1
-    not lengths.inside_bodies.has(index)
+    is_alert
   })
 
-  alerts
+  hiding_places.dedup()
+  Contents { alerts, hiding_places }
 }
 
 // Mutt and Dovecot give a body's length in place of quoting its From lines. So within that length,
 // what has none of an alert's fields is more of the body. But a length is only believed once it has
-// ended where a message does. An alert is named here by its index among all that were read.
+// ended where a message does. An alert is named here by its index among the candidates.
 type StatedLengths {
   first_covered: Map<Int, Size> = Map(),  // by the offset at which an unconfirmed length ends
   doubtful: List<Size> = [],              // alerts with none of those fields, in order
-  inside_bodies: Set<Int> = Set(),        // doubtful ones that a confirmed length covers
 }
 
 // A blank line may follow a body. Content-Length doesn't count it, and the reader's offset does.
 const max_blank_line_bytes = 2
 
-fn StatedLengths.confirm_at(edit self, message_end: Size) {
+// Rejects the doubtful alerts that are covered by a length that ends here.
+fn StatedLengths.confirm_at(edit self, message_end: Size, edit rejected: Set<Int>) {
   for end in message_end - max_blank_line_bytes..=message_end + max_blank_line_bytes {
     first = @first_covered.swap_remove(end) else continue
     while @doubtful.last() is some(index) and index >= first {
-      @inside_bodies.add(index)
+      rejected.add(index)
       _ = @doubtful.pop()
     }
   }

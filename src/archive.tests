@@ -10,7 +10,7 @@ fn read_in_chunks(file: [u8], chunk_size: Int) -> List<Alert> {
     chunk = copy file[start..min(start + chunk_size, file.size)]
     start += chunk.size
     chunk
-  })
+  }).alerts
 }
 
 // Returns the alerts' subjects, which mustn't depend on how the archive arrives.
@@ -192,4 +192,26 @@ test "a false Content-Length doesn't hide an alert that has no Date, Received fi
 test "an archive that's cut in a field's second line doesn't give the time in its first" {
   cut = "{separator}Subject: a\nDate: 5 Jan 2027 08:40:00 GMT\n +05"
   expect read_in_chunks(cut, 64) == [Alert { subject: "a", date: none, route: [] }]
+}
+
+fn hiding_places(take file: Text) -> List<Size> {
+  var unread: List<u8>? = file.into_bytes()
+  read(() => unread.take()).hiding_places
+}
+
+const hidden = "From MAILER-DAEMON\nReceived: by mx; soon\n\n"
+
+test "a warning names the alert that a Content-Length gives the text to, and only once" {
+  body = each("{separator}\n{hidden}", "{separator}text\nReceived: by mx\n\n").repeat(each(1, 2))
+  covered = stored("a", length_field(body.size), body)
+  expect hiding_places(covered + stored("b") + covered + stored("c", body: hidden)) == [1, 3, 4]
+}
+
+test "an alert's own separator and header get no warning" {
+  fields = each("text\n", "Subject: From dma\n", ">{separator}") + "Received: by mx\n"
+  expect hiding_places(stored("a") + stored("b", fields)) == []
+}
+
+test "a body that begins at a stray line can hide an alert" {
+  expect hiding_places("{separator}Subject: a\ntext\nFrom root\nReceived: by mx\ntext\n") == [1]
 }

@@ -11,7 +11,7 @@ pub fn header_size(message: [u8]) -> Size {
   var rest = message
   while rest.cut('\n') is (line, some(after)) {
     rest = after
-    if line is [] | ['\r'] { return message.size - rest.size }
+    if is_blank(line) { return message.size - rest.size }
   }
 
   message.size
@@ -45,6 +45,43 @@ pub fn read_headers(message: [u8]) -> mime.Headers {
 pub fn has_alert_field(headers: mime.Headers) -> Bool {
   ["date", "received", "subject"].any(name => headers.get(name) is not none)
 }
+
+// Returns what follows the lines that `read_headers` read. A stray line can end those early.
+pub fn body(message: [u8], headers: mime.Headers) -> [u8] {
+  var rest = message
+  for _ in 0..headers.raw.count(byte => byte == '\n') {
+    rest = rest.cut('\n').1 else panic("a header's lines are its message's first lines")
+  }
+
+  rest
+}
+
+// Whether a body has what could be a damaged separator, with a header under it.
+pub fn may_hide_alert(body: [u8]) -> Bool {
+  var is_under_from = false
+  for line in body.split('\n') {
+    if is_blank(line) {
+      is_under_from = false
+    } else if is_under_from {
+      if begins_received(line) { return true }
+    } else {
+      is_under_from = line.contains("From ") and not line.starts_with(">")
+    }
+  }
+
+  false
+}
+
+pub fn has_received_before_blank(message: [u8]) -> Bool {
+  message[..header_size(message)].split('\n').any(line => begins_received(line))
+}
+
+fn begins_received(line: [u8]) -> Bool {
+  line.cut(':') is (name, some(_)) and name.trim_end().equals_no_case_ascii("received")
+}
+
+// `line` has no LF.
+fn is_blank(line: [u8]) -> Bool { line is [] | ['\r'] }
 
 pub fn read_alert(headers: mime.Headers) -> Alert {
   var route = List<Hop>(), unstamped = List<Unstamped>()

@@ -70,5 +70,5 @@ fn alert_of(mail: Mail) -> Alert {
 
 test "each stored message is one alert, whatever is in it" (mails: List<Mail>) {
   var file: List<u8>? = archive_of(mails, each("\n", "\r\n")).into_bytes()
-  expect archive.read(() => file.take()) == mails.map(mail => alert_of(mail))
+  expect archive.read(() => file.take()).alerts == mails.map(mail => alert_of(mail))
 }

@@ -31,14 +31,27 @@ fn read_clocks(path: Path?) -> Clocks {
   clocks_file.parse(io.reader(file).read_all())
 }
 
+fn warn(message: Str) { io.print_error("pager-timeline: warning: {message}") }
+
 fn read_archive(path: Path?) -> List<Alert> {
   var input = io.reader_or_stdin(path)
-  archive.read(() => input.next())
+  contents = archive.read(() => input.next())
+  for position in contents.hiding_places {
+    warn(
+      if position == 0 {
+        "the folder's own data may hide an alert"
+      } else {
+        "alert #{position} may hide another"
+      }
+    )
+  }
+
+  contents.alerts
 }
 
 fn apply_corrections(edit alerts: List<Alert>, known: Clocks) {
   for line in correct.unmatched_lines(alerts, known) {
-    io.print_error("pager-timeline: warning: line {line} of the clocks file matches no reading")
+    warn("line {line} of the clocks file matches no reading")
   }
 
   for edit alert in alerts { alert = correct.corrected(alert, known) }

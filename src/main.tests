@@ -33,6 +33,11 @@ test "a folder's own data isn't an alert, but only the first message can be that
       == CommandResult { stdout: outage_timeline.utf8_lossy() }
     expect run_command("-t 30s", input: folder_data.repeat(2)).stdout
       .starts_with("Timeline: 1 alert ")
+
+    hidden = "From MAILER-DAEMON\nReceived: by mx; soon\n\n"
+    expect run_command("-t 30s", input: "{folder_data}{hidden}{separator}\n{hidden}").stderr
+      == "pager-timeline: warning: the folder's own data may hide an alert\n"
+        + "pager-timeline: warning: alert #1 may hide another\n"
   })
 }
 
