@@ -5,15 +5,24 @@ import ./main
 
 const good_separator = "From a@example.com Tue Jan  5 03:10:02 2027"
 
-// What's written where a message should begin.
-table Start  | text: Str                                      | is_separator: Bool {
-  good       | "From a@example.com Tue Jan  5 03:10:02 2027"  | true
+// A line that may or may not begin a message.
+table Start  | text: Str                                      | is_separator: Bool | ends_in_date: Bool = false {
+  good       | "From a@example.com Tue Jan  5 03:10:02 2027"  | true               | true
+  gmail      | "From 179@xxx Tue Jan 05 03:10:02 +0000 2027"  | true               | true
+  dash_date  | "From - Tue Jan 05 03:10:02 2027"              | true               | true
   address    | "From a@example.com"                           | true
+  dash       | "From - to +"                                  | true
+  nothing    | "From "                                        | true
+  with_port  | "From 10.0.0.1:8080 we got 1200 errors"        | true
+  times      | "From 03:10 to 03:15 on 5 Jan 2027"            | true
+  inner_date | "From Tue Jan  5 03:10:02 2027 it was full"    | true
   no_date    | "From MAILER-DAEMON"                           | false
   short_year | "From a@example.com Tue Jan  5 03:10:02 27"    | false
-  joined     | "no endingFrom a@example.com Tue Jan  5 03:10:02 2027" | false
-  quoted     | ">From a@example.com Tue Jan  5 03:10:02 2027" | false
+  joined     | "no endingFrom a@example.com Tue Jan  5 03:10:02 2027" | false      | true
+  quoted     | ">From a@example.com Tue Jan  5 03:10:02 2027" | false              | true
 }
+
+type Separator = Start where it.is_separator
 
 table Field  | text: Str | is_received: Bool = false {
   date       | "Date: 5 Jan 2027 03:10:00 +0000"
@@ -40,7 +49,10 @@ fn Mail.lines(self) -> List<Text> {
 // An alert, as the model reads it.
 data Found { header: List<Field>, body: List<Text> }
 
-fn begins_alert(mail: Mail) -> Bool { mail.start.is_separator }
+fn begins_alert(mail: Mail) -> Bool {
+  has_alert_field = mail.header.any(field => field is :date | :received | :obsolete | :subject)
+  mail.start.is_separator and (has_alert_field or mail.start.ends_in_date)
+}
 
 fn alerts_in(mails: [Mail]) -> List<Found> {
   var found = List<Found>()
@@ -83,10 +95,11 @@ fn archive_of(mails: [Mail], newline: Str) -> Text {
 }
 
 test "the report has just the alerts that begin, and names each that may hide another" (
+  first_start: Separator,
   first_header: List<Field>,
   later: List<Mail>,
 ) with scenarios {
-  mails = [Mail { start: :good, header: first_header, body: [] }] + later
+  mails = [Mail { start: first_start, header: first_header, body: [] }] + later
   alerts = alerts_in(mails)
   tidy = alerts.map(alert => Mail { start: :good, header: alert.header, body: [] })
   options = each("-t 30s", "-t 30s --survey")
@@ -107,5 +120,26 @@ test "wherever a body is cut, the archive that's joined to it loses no alert wit
       outcome = run_command("-t 30s", input: header + body.first_bytes(size) + second)
       expect outcome.stdout.contains("Second") != outcome.stderr.contains("may hide another")
     }
+  })
+}
+
+// A stray line, as from a subject that's wrapped without an indent, is only read past if the header
+// ends properly.
+test "quoting a body's From line changes nothing, if no alert's field or date goes with it" (
+  above_stray: List<Field>,
+  below_stray: List<Field>,
+  start: Separator,
+  body: List<Prose>,
+) with scenarios {
+  if start.ends_in_date { return }
+  header = [good_separator]
+    + above_stray.map(field => field.text)
+    + each([], ["stray"])
+    + below_stray.map(field => field.text)
+  above = header.join("\n") + "\n\n"
+  below = "{start.text}\n{body.map(line => "{line.text}\n").join("")}{good_separator}\n"
+  scenarios.run(main.main, autostart: false, () => {
+    expect run_command("-t 30s", input: above + below)
+      == run_command("-t 30s", input: "{above}>{below}")
   })
 }
