@@ -15,6 +15,7 @@
 9. A zone changes only how times are written. Every alert has the same window, discards or conflict as in UTC.
 10. Each printed time is right for its own moment, even where one archive spans winter and summer.
 11. Correcting a host moves a Date exactly when that host is the alert's sender, and the period fits.
+12. Every message that has a separator and a Date, Received or Subject field is shown, once. The only exception is the folder's own data.
 
 ## Other rules
 ### Windows and hops
@@ -34,10 +35,12 @@
 - Only Received fields are hops. X-Received fields and the date on the mbox's From line aren't used.
 - If a message has two Date fields, the first counts.
 - Every message is an alert, even a duplicate or one that's flagged as deleted. The exception is the folder's own data that Dovecot and Alpine put first, which has no position. A message is taken for that only if it has their X-IMAP field, their subject and no Received field.
-- A message begins at a line that starts with "From " and has a time and a year, just an address, a dash or nothing. Any other line, such as "From root" or one that's quoted with ">", is part of the message before it.
+- A separator is a line that starts with "From " and has what looks like a time and a year, just an address, a dash or nothing. Any other line, such as "From root" or one that's quoted with ">", is part of the message before it.
+- A separator begins a message if it's the archive's first line, ends in a mailbox's date, or has a Date, Received or Subject field in the header under it. Otherwise it's a line of the body before it, even with no blank line above.
+- A mailbox's date is a real date, written as asctime's with a weekday and seconds, or as IMAP's `05-Jan-2027 03:10:02 +0000`. It may have a numeric offset, but not a zone's name.
 - A quoted separator in a header, as in ">From root …", is skipped.
 - A field whose last line has no line ending isn't read, since half of a time can look like another time.
-- A separator inside a body's Content-Length begins an alert, unless the length ends where a message does and no Date, Received or Subject field follows the line. So a whole message that's pasted unquoted into a body shows as an alert of its own.
+- A separator that would begin an alert still does inside a body's Content-Length, unless the length ends where a message does and no Date, Received or Subject field follows the line. So a whole message that's pasted unquoted into a body shows as an alert of its own.
 - An archive that's cut short is read as far as it goes, with no warning. If the cut falls between two lines of a field, the first part passes for the whole.
 - A message whose separator is malformed becomes part of the message before it. README.md says when that gets a warning. There, `From ` has to match in case and `Received` needn't, and a line of spaces isn't blank. The warnings are in archive order, ahead of any about the clocks file.
 - The folder's own data has no position, so its warning is "the folder's own data may hide an alert".

@@ -132,6 +132,10 @@ That can be wrong either way. Mail that reaches a relay through a tunnel or a lo
 ## Where an alert begins
 An mbox has a separator before each message, such as `From alerts@example.com Tue Jan  5 03:10:02 2027`. A body can have such a line too, and a separator can be damaged, so splitting an archive can't always be right.
 
+**A From line needs a header or a date to begin an alert.** One with no Date, Received or Subject field in the header under it belongs to the message before it, unless it ends in a mailbox's date, as above, or is the archive's first line. So `From 10.0.0.1:8080 we got 1200 errors` stays in its body.
+- A body's line that looks like a separator still becomes an alert if one of those fields is under it, or if it ends in such a date and no Content-Length covers it. Later numbers are then one too high. An exporter that quotes such lines with `>` prevents that.
+- A real message with none of those fields is lost, with no warning, if its separator has no such date. That includes `From -`, and a date with a zone's name or without seconds.
+
 **An alert can be hidden in the one before it.** That happens after a malformed separator such as `From MAILER-DAEMON`, or after `cat a.mbox b.mbox` if a's last line has no ending. So if a line of an alert's body has `From ` in it, doesn't begin with `>`, and has a Received field below it before any blank line, standard error says, once for that alert and with `--survey` too:
 
     pager-timeline: warning: alert #2 may hide another
@@ -165,7 +169,7 @@ For any corrections, once their lines have been read:
 The proofs cover correcting one alert, and making a timeline from a list of alerts. Reading the files, deciding which host gave each Date and stamp, and printing, in any zone, are only tested.
 
 ## What's only tested
-- **Splitting the archive into alerts,** so that none is lost or added on the way to that list. Generated messages are stored and read back. The tests have duplicates, deleted messages, From lines in bodies, true and false Content-Length fields, and a message that's cut short at each of its bytes. On generated archives with damaged separators, the report and the warnings are compared with a slow model's. NOTES.md says where an mbox is ambiguous.
+- **Splitting the archive into alerts,** so that none is lost or added on the way to that list. Generated messages are stored and read back. The tests have duplicates, deleted messages, From lines in bodies, true and false Content-Length fields, and a message that's cut short at each of its bytes. On generated archives with damaged and accidental separators, the report and the warnings are compared with a slow model's. NOTES.md says where an mbox is ambiguous.
 - **Reading a header:** its Date, its subject, its sender, and each hop's host and stamp. On generated Received fields, a correction has to move the Date exactly when its host is the sender and its period fits.
 - **Passing on the `--tolerance` option, and printing.** The command's whole output is compared with a slow model that tries every second, on generated archives and on every route of three hops from a few stamps.
 - **Reading the clocks file, applying it to every alert, the warnings and the notes on corrected rows.** On generated archives and corrections, in two orders, the command's whole output is compared with its output for an archive that right clocks wrote.

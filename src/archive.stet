@@ -9,32 +9,43 @@ import ./mail
 // There, 0 stands for the folder's own data.
 pub data Contents { alerts: List<Alert>, hiding_places: List<Size> }
 
-// `next_chunk` returns the archive a piece at a time, and then none. Only one message is in memory
-// at a time, and an alert keeps nothing of its body.
+// `next_chunk` returns the archive a piece at a time, and then none. Only one body is in memory at
+// a time, and an alert keeps nothing of its body.
 pub fn read<E>(next_chunk: fn() -> List<u8>? fails E) -> Contents {
   var reader = mbox.Reader.new(), candidates = Candidates {}, lengths = StatedLengths {}
   reader.max_message_bytes = system.no_limit
 
   // A sender can write Content-Length, and a reader that trusted it could swallow later alerts.
   reader.trusts_content_length = false
-  reader.keeps_quoting = true  // That field counts the bytes as they're stored.
+  reader.keeps_quoting = true     // That field counts the bytes as they're stored.
+  var bodiless: List<u8>? = none  // the last message, if it was only a header
   while reader.next(() => next_chunk()) is some(message) {
     headers = mail.read_headers(message.bytes)
     index = candidates.alerts.size
-    candidates.alerts.push(mail.read_alert(headers))
-    if index == 0 and is_folder_data(message, headers) {
+    is_doubtful = index > 0 and not mail.has_alert_field(headers)
+    is_body_text = is_doubtful and message.received_at is none
+
+    // The reader dropped the blank line above this text, and a header needs that to be read past a
+    // stray line.
+    if is_body_text and bodiless is some(header) { candidates.replace_last(concat([header, "\n"])) }
+
+    candidates.add(message.bytes, headers)
+    if is_body_text or (index == 0 and is_folder_data(message, headers)) {
       candidates.rejected.add(index)
-    } else if not mail.has_alert_field(headers) {
+    }
+
+    if is_doubtful {
       lengths.doubtful.push(index)
       if mail.has_received_before_blank(message.bytes) { candidates.hiding_if_rejected.add(index) }
     }
 
-    if mail.may_hide_alert(mail.body(message.bytes, headers)) { candidates.hiding.add(index) }
     if unread_body_bytes(message, headers) is some(unread) {
       _ = lengths.first_covered.get_or_insert(reader.offset() + unread, index + 1)
     }
 
     lengths.confirm_at(reader.offset(), edit candidates.rejected)
+    is_bodiless = mail.header_size(message.bytes) == message.bytes.size
+    bodiless = if is_bodiless { message.bytes } else { none }
   }
 
   candidates.into_contents()
@@ -46,6 +57,17 @@ type Candidates {
   rejected: Set<Int> = Set(),            // the folder's own data, and parts of an earlier body
   hiding: Set<Int> = Set(),              // those whose bodies may hide an alert
   hiding_if_rejected: Set<Int> = Set(),  // those whose From lines may, if they're lines of a body
+}
+
+fn Candidates.add(edit self, message: [u8], headers: mime.Headers) {
+  if mail.may_hide_alert(mail.body(message, headers)) { @hiding.add(@alerts.size) }
+  @alerts.push(mail.read_alert(headers))
+}
+
+fn Candidates.replace_last(edit self, message: [u8]) {
+  _ = @alerts.pop()
+  _ = @hiding.swap_remove(@alerts.size)
+  @add(message, mail.read_headers(message))
 }
 
 fn Candidates.into_contents(take self) -> Contents {

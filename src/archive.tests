@@ -98,16 +98,18 @@ test "no Content-Length hides an alert or adds one" {
 // Mutt and Dovecot store a body this way.
 test "an unquoted From line in a body of the stated length doesn't begin an alert" {
   newline = each("\n", "\r\n")
-  line = "From 03:10:00 until 2000 requests had failed\n"
+  line = each("From 03:10:00 until 2000 requests had failed\n", separator[..])
   body = each("", "text\n", "text\n\n") + line + each("", "Host: db1\n", "\n{line}text\n")
   first = stored("a", length_field(body.replace("\n", newline).size), body)
 
-  // The last message has nothing but its place after the body to show that it's a message.
-  expect subjects("{first}{first}From \n".replace("\n", newline)) == ["a", "a", ""]
+  // The last message has nothing but its date and its place after the body to show that it's a
+  // message.
+  expect subjects("{first}{first}{separator}".replace("\n", newline)) == ["a", "a", ""]
 }
 
 test "a message that's pasted into a body is an alert, and the rest of that body isn't" {
-  body = stored("pasted", length_field(5)) + "From 03:10:00 until 2000 requests had failed\ntext\n"
+  line = each("From 03:10:00 until 2000 requests had failed\n", separator[..])
+  body = stored("pasted", length_field(5)) + "{line}text\n"
   expect subjects(stored("a", "Content-Length:  {body.size} \n", body) + stored("b"))
     == ["a", "pasted", "b"]
 }
@@ -214,4 +216,26 @@ test "an alert's own separator and header get no warning" {
 
 test "a body that begins at a stray line can hide an alert" {
   expect hiding_places("{separator}Subject: a\ntext\nFrom root\nReceived: by mx\ntext\n") == [1]
+}
+
+const prose = "From 10.0.0.1:8080 we got 1200 errors\n"
+
+test "a From line that begins no alert is a line of the body before it" {
+  body = prose + each("text\nReceived: by mx\n", "\n{hidden}")
+  file = stored("a", body: prose) + stored("b", body: body) + stored("c")
+  expect subjects(file) == ["a", "b", "c"] and hiding_places(file) == [2]
+}
+
+test "a header is read past a stray line if its body begins with a From line" {
+  file =
+    "{separator}To: a\nstray\nReceived: From db1\nReceived: by mx\nSubject: a\n\n{prose}".replace(
+      "\n",
+      each("\n", "\r\n"),
+    )
+  expect subjects(file) == ["a"] and hiding_places(file) == []
+}
+
+test "a From line in the folder's own data begins no alert" {
+  subject = "DON'T DELETE THIS MESSAGE -- FOLDER INTERNAL DATA"
+  expect subjects(stored(subject, "X-IMAP: 1799118000 0000000003\n", prose) + stored("a")) == ["a"]
 }
