@@ -81,3 +81,11 @@ test "a reader that goes away ends the tool with 141" with scenarios {
     expect process.wait_for_exit(1m) == 141
   })
 }
+
+test "a second clocks file is a bad option" with scenarios {
+  files = [("a.txt", "db1 slow 10m\n"), ("b.txt", "relay slow 10m\n")]
+  scenarios.run(main, autostart: false, files: files.map(x => (x.0, x.1.bytes)), () => {
+    outcome = run_command("-t 30s --clocks a.txt --clocks b.txt", input: outage.utf8_lossy())
+    expect outcome.exit_code == 2 and outcome.stdout == "" and outcome.stderr.contains("--clocks")
+  })
+}
