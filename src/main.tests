@@ -89,3 +89,42 @@ test "a second clocks file is a bad option" with scenarios {
     expect outcome.exit_code == 2 and outcome.stdout == "" and outcome.stderr.contains("--clocks")
   })
 }
+
+// `sign` is in the output only if that file was read.
+table Argument  | text: Str        | sign: Str = "" {
+  clocks        | "--clocks a.txt" | "1s slow"
+  other_clocks  | "--clocks=b.txt" | "2s slow"
+  archive       | "outage.mbox"    | "Disk full"
+  other_archive | "b.mbox"         | "Disk empty"
+  tolerance     | "-t 1m"
+  zone          | "--zone Asia/Tokyo"
+}
+
+type Arguments = List<Argument> where it.size <= 5
+
+test "every file on a command line is used, or else the line is refused" (arguments: Arguments)
+    with scenarios {
+  files = [
+    ("a.txt", "db1.example.com slow 1s\n"),
+    ("b.txt", "relay.example.com slow 2s\n"),
+    ("outage.mbox", outage.utf8_lossy()),
+    ("b.mbox", outage.utf8_lossy().replace("Disk full", "Disk empty")),
+  ]
+  has_one_of_each = arguments.count(argument => argument is :clocks | :other_clocks) <= 1
+    and arguments.count(argument => argument is :archive | :other_archive) <= 1
+
+  scenarios.run(
+    main,
+    autostart: false,
+    files: files.map(((name, text)) => (name, text.bytes)),
+    () => {
+      line = arguments.map(argument => argument.text).join(" ")
+      outcome = run_command("-t 30s {line}", input: outage.utf8_lossy())
+      if outcome.exit_code == 0 {
+        expect arguments.all(argument => outcome.stdout.contains(argument.sign))
+      } else {
+        expect outcome.exit_code == 2 and outcome.stdout == "" and not has_one_of_each
+      }
+    },
+  )
+}
