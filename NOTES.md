@@ -61,6 +61,7 @@
 - A host matches by its whole name, ignoring ASCII case. Its Dates and its stamps are both corrected.
 - A reading that's moved outside the years 0 to 9999 is shown and treated like any other that's unreadable. Its line has still matched.
 - A line is bad if it's malformed, or its period is empty or overlaps an earlier line's for that host. Only the first is named, the archive isn't read, and the exit code is 2.
+- A second `--clocks` is refused before any file is read, even if it names the same file. A repeated `--tolerance` or `--zone` takes its last value.
 - Each line that matches no readable Date or stamp gets a warning, with `--survey` too.
 
 ### The survey

@@ -93,7 +93,7 @@ web1.example.com fast 40s
 filter.example.com slow 6m51s from 2027-01-05 03:00:00 until 2027-01-05 03:10:00
 ```
 
-A host matches by its whole name, ignoring ASCII case. The length is written like a tolerance, in one word. `from` (included) and `until` (excluded) are each optional. They're in UTC, and are compared with what the clock read, before correction. One host's periods can't overlap.
+A host matches by its whole name, ignoring ASCII case. The length is written like a tolerance, in one word. `from` (included) and `until` (excluded) are each optional. They're in UTC, and are compared with what the clock read, before correction. One host's periods can't overlap. All the corrections go in one file, since a second `--clocks` is refused.
 
 The first bad line is named on standard error, and no report is printed. A line that matches no reading only gets a warning. To see what's left, survey again with `--clocks`. Here that leaves just the link from the filter to the inbox, where the alert may simply have waited.
 
@@ -146,7 +146,7 @@ The report and the exit code stay the same. Look at that message, and if it does
 - Nor is there if an archive was cut inside a header and then joined to another. The two headers make one alert, with hops from both.
 
 ## Exit codes and size
-The exit code is 0 if the report was printed, even with conflicts or warnings, 2 for a bad option (such as an unknown zone), a bad line of corrections or a file that can't be read, 3 if output was lost, and 141 if a pipe's reader went away, as with `| head`. A million alerts take about 8 seconds and 400 MB, or 10 seconds with a thousand corrections. A zone adds about 15% to the time. [NOTES.md](NOTES.md) has the choices that were made where the spec is silent.
+The exit code is 0 if the report was printed, even with conflicts or warnings, 2 for a bad option (such as an unknown zone or a second `--clocks`), a bad line of corrections or a file that can't be read, 3 if output was lost, and 141 if a pipe's reader went away, as with `| head`. A million alerts take about 8 seconds and 400 MB, or 10 seconds with a thousand corrections. A zone adds about 15% to the time. [NOTES.md](NOTES.md) has the choices that were made where the spec is silent.
 
 ## What's proved
 For any alerts, once their Dates and stamps have been read, and for any tolerance:

@@ -26,6 +26,14 @@ Options is cli.Cli {
   archive as "ARCHIVE", tolerance as "-t --tolerance", zone as "--zone NAME"
 }
 
+// cli keeps a repeated option's last value. The report shows its tolerance and zone, but nothing
+// would show a dropped file. A List field would have --help say that the option can be repeated.
+fn is_clocks_repeated() -> Bool {
+  args = Env.args()
+  options_end = args.find_where(arg => arg == "--") else args.size
+  args[..options_end].count(arg => arg == "--clocks" or arg.starts_with("--clocks=")) > 1
+}
+
 fn read_clocks(path: Path?) -> Clocks {
   file = path else return Clocks.new()
   clocks_file.parse(io.reader(file).read_all())
@@ -59,6 +67,10 @@ fn apply_corrections(edit alerts: List<Alert>, known: Clocks) {
 
 fn main() -> u8 {
   options = cli.read<Options>("pager-timeline") catch e { return cli.report(e) }
+  if is_clocks_repeated() {
+    return cli.report(cli.invalid("pager-timeline", "--clocks can only be given once"))
+  }
+
   zone = tzdata.load(options.zone) else {
     message = "--zone: no time zone is named \"{options.zone}\""
     return io.report(2, "pager-timeline: {system.unquoted_line(message)}")

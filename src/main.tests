@@ -128,3 +128,9 @@ test "every file on a command line is used, or else the line is refused" (argume
     },
   )
 }
+
+test "an archive that's named --clocks isn't a second clocks file" with scenarios {
+  scenarios.run(main, autostart: false, files: [("a.txt", ""), ("--clocks", "")], () => {
+    expect run_command("-t 30s --clocks a.txt -- --clocks").exit_code == 0
+  })
+}
