@@ -41,9 +41,16 @@ table Aside   | text: Str                      | address: Address = :absent | is
   uid_word    | "uid"                          | _                          | _                    | "uid"
 }
 
-table Relay | text: Str {
-  db        | "DB1"
-  other     | "relay"
+// What follows "by". A relay with no name goes straight on to another of RFC 5321's clauses.
+table Relay | text: Str        | name: Str = "" {
+  db        | "DB1"            | "DB1"
+  other     | "relay"          | "relay"
+  longer    | "id.example.com" | "id.example.com"
+  prefixed  | "Without"        | "Without"
+  at_with   | "(unknown) with SMTP"
+  at_id     | "(Postfix, from userid 0) ID 4F2"
+  at_via    | "Via TCP"
+  at_for    | "\n\tfOR <oncall@example.com>"
 }
 
 table Clause | text: Str {
@@ -72,7 +79,7 @@ fn Field.sender(self) -> Text {
     or @before.any(aside => aside.is_uid)
     or (@opening is :pickup and words.is_empty())
 
-  if began_on_relay { return @relay.text }
+  if began_on_relay { return @relay.name }
   if @opening is :nameless { words.first() else "" } else { @opening.name }
 }
 
@@ -89,13 +96,13 @@ test "a correction moves a Date exactly when its host is the sender and its peri
   later_hop = "Received: from [127.0.0.1] (uid 0) by inbox; {time}\n"
   header = "{later_hop}Received: {field.written()}; {time}\nDate: {time}\n"
   as_read = mail.read_alert(mail.read_headers(header))
-  expect as_read.sender == field.sender() and as_read.route[0].host == field.relay.text
+  expect as_read.sender == field.sender() and as_read.route[0].host == field.relay.name
 
-  for host in ["db1", "relay", "inbox", "web1", "root", "mail", "[127.0.0.1]"] {
+  for host in ["db1", "relay", "inbox", "web1", "root", "mail", "[127.0.0.1]", "with", "id"] {
     for period in Period.all {
       fixed = correct.corrected(as_read, clocks_file.parse("{host} slow 10s {period.text}"))
       moves_date = period is :fits and host == field.sender().lower_ascii()
-      moves_stamp = period is :fits and host == field.relay.text.lower_ascii()
+      moves_stamp = period is :fits and host == field.relay.name.lower_ascii()
       expect fixed.date == stamp_at(if moves_date { 70 } else { 60 })
       expect fixed.route[0].stamp == stamp_at(if moves_stamp { 70 } else { 60 })
     }
