@@ -129,6 +129,8 @@ An alert is taken to have begun on its first relay if the bottom Received field 
 
 That can be wrong either way. Mail that reaches a relay through a tunnel or a local proxy looks like the relay's own, so its Date gets the relay's correction and not its real sender's. A host's mail to its own network address, or to `[::ffff:127.0.0.1]`, isn't recognized, and keeps the name that it gave. The `dated` row shows which sender was chosen.
 
+**A relay's name is the word after its `by`,** but never `with`, `id`, `via` or `for`, in any case. Those begin other clauses, as in `by (unknown) with SMTP`. Such a hop is shown as `(unnamed relay)`. It still counts toward the window, but gives no link and can't be corrected. The same goes for a relay that really has one of those names. If a relay with no name is followed by any other word, that's taken for its name.
+
 ## Where an alert begins
 An mbox has a separator before each message, such as `From alerts@example.com Tue Jan  5 03:10:02 2027`. A body can have such a line too, and a separator can be damaged, so splitting an archive can't always be right.
 

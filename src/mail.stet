@@ -188,8 +188,12 @@ fn read_stamp(value: [u8]) -> Stamp? {
 fn receiving_host(clauses: [u8]) -> Text {
   words = clauses.words().list()
   by = find_by(words) else return ""
-  host = words.get(by + 1) else return ""
-  host.cut(';').0.utf8_lossy()
+  word = words.get(by + 1) else return ""
+  host = word.cut(';').0
+
+  // If the relay gave no name, another clause comes next.
+  if ["with", "id", "via", "for"].any(keyword => host.equals_no_case_ascii(keyword)) { return "" }
+  host.utf8_lossy()
 }
 
 // Returns the position of the word that begins the relay's own clause.

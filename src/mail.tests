@@ -61,7 +61,7 @@ test "comments and odd names don't hide a relay or its stamp" {
 }
 
 test "a hop needs no host" {
-  value = each("(qmail 7 invoked by uid 0)", "from", "from a by", "")
+  value = each("(qmail 7 invoked by uid 0)", "from", "from a by", "from by by with; id 4F2", "")
   expect read_received("{value}; {one_minute_in}") == ("", stamp_at(60))
 }
 
