@@ -58,6 +58,8 @@ pub fn body(message: [u8], headers: mime.Headers) -> [u8] {
 
 // Whether a body has what could be a damaged separator, with a header under it.
 pub fn may_hide_alert(body: [u8]) -> Bool {
+  if not body.contains("From ") { return false }  // This only saves time.
+
   var is_under_from = false
   for line in body.split('\n') {
     if is_blank(line) {
@@ -121,7 +123,7 @@ fn read_sender(value: [u8]) -> Text {
   began_on_relay = not has_word(words, 0, "from")
     or has_word(words, 1, "localhost")
     or says_with_local(words)
-    or has_local_source(value, clauses)
+    or has_local_source(value, clauses, words)
   if began_on_relay { return receiving_host(clauses) }
 
   // If the sender gave no name, the relay's own clause comes next. But it could call itself "by".
@@ -131,9 +133,8 @@ fn read_sender(value: [u8]) -> Text {
 }
 
 // Whether what comes before the field's "by" says that the mail came from the relay's own machine.
-// `clauses` is the start of `value`, with its comments blanked.
-fn has_local_source(value: [u8], clauses: [u8]) -> Bool {
-  words = clauses.words().list()
+// `clauses` is the start of `value`, with its comments blanked, and `words` has its words.
+fn has_local_source(value: [u8], clauses: [u8], words: [[u8]]) -> Bool {
   by = find_by(words) else return false
   relay_clauses = clauses.words_n(by + 1)[by]
   source = value[..clauses.trim_end().size - relay_clauses.size]
@@ -144,12 +145,15 @@ fn has_local_source(value: [u8], clauses: [u8]) -> Bool {
 
 // A remote sender can call itself [127.0.0.1], but then the relay adds its real address.
 fn has_only_loopback_addresses(source: [u8]) -> Bool {
-  var addresses = List<[u8]>()
-  for after_bracket in source.split('[').list()[1..] {
-    if after_bracket.cut(']') is (address, some(_)) { addresses.push(address) }
+  var rest = source, has_address = false
+  while rest.cut(']') is (before, some(after)) {
+    rest = after
+    address = before.cut_last('[').1 else continue
+    if not is_loopback(address) { return false }
+    has_address = true
   }
 
-  not addresses.is_empty() and addresses.all(address => is_loopback(address))
+  has_address
 }
 
 fn is_loopback(address: [u8]) -> Bool {
@@ -228,15 +232,16 @@ fn blank_comments(value: [u8]) -> List<u8> {
 // and may hold a semicolon or "by". A parenthesis that's never closed begins none, or one in the
 // sender's name could hide the stamp.
 fn find_comments(value: [u8]) -> List<(Size, Size)> {
-  var comments = List<(Size, Size)>(), open = List<Size>(), is_escaped = false
+  var comments = List<(Size, Size)>(), open = List<Size>(), escaped_at = -1
   for at, byte in value {
-    if byte == '(' and not is_escaped {
+    if byte is not '(' | ')' | '\\' or at == escaped_at { continue }
+    if byte == '(' {
       open.push(at)
-    } else if byte == ')' and not is_escaped and open.pop() is some(start) {
-      comments.push((start, at))
+    } else if byte == ')' {
+      if open.pop() is some(start) { comments.push((start, at)) }
+    } else if not open.is_empty() {
+      escaped_at = at + 1
     }
-
-    is_escaped = byte == '\\' and not is_escaped and not open.is_empty()
   }
 
   comments
