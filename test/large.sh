@@ -30,3 +30,27 @@ awk 'BEGIN {
 grep -q '^2027-01-05 11:59:30 to 2027-01-05 12:00:30  #1' out
 [ "$(grep -c '^    discarded' out)" = 100000 ]
 [ "$(grep -c '^    trusted' out)" = 100000 ]
+
+# 200,000 alerts that each hide another, below a From line that begins no alert.
+awk 'BEGIN {
+  for (n = 1; n <= 200000; n++) {
+    print "From a@example.com Tue Jan  5 12:00:00 2027\nSubject: alert\n"
+    print "From 10.0.0.1:8080 we got 1200 errors\n"
+    print "From MAILER-DAEMON\nReceived: by mx; 5 Jan 2027 12:00:00 +0000\n"
+  }
+}' | "$PROGRAM" -t 30s > out 2> err
+grep -q '^Timeline: 200,000 alerts' out
+awk '$0 != "pager-timeline: warning: alert #" NR " may hide another" { bad = 1 }
+  END { exit bad || NR != 200000 }' err
+
+# A first hop with 200,000 nested comments and addresses, and a body of 200,000 From lines.
+awk 'BEGIN {
+  print "From a@example.com Tue Jan  5 12:00:00 2027\nReceived: from root"
+  for (n = 1; n <= 200000; n++) print " ([192.0.2.1]"
+  for (n = 1; n <= 200000; n++) print " )"
+  print " (uid 0) by db1; 5 Jan 2027 12:00:00 +0000\nDate: 5 Jan 2027 12:00:00 +0000\n"
+  for (n = 1; n <= 200000; n++) print "From root\nFrom 10.0.0.1:8080 we got 1200 errors\ntext"
+}' | "$PROGRAM" -t 30s > out 2> err
+[ ! -s err ]
+grep -q '^Timeline: 1 alert ' out
+grep -q '^    dated      2027-01-05 12:00:00  db1$' out
