@@ -136,8 +136,9 @@ fn read_sender(value: [u8]) -> Text {
 // `clauses` is the start of `value`, with its comments blanked, and `words` has its words.
 fn has_local_source(value: [u8], clauses: [u8], words: [[u8]]) -> Bool {
   by = find_by(words) else return false
-  relay_clauses = clauses.words_n(by + 1)[by]
-  source = value[..clauses.trim_end().size - relay_clauses.size]
+  relay_clauses = clauses.words_n(by + 1).get(by) else panic("`words` is from `clauses`")
+  source_size = clauses.trim_end().size - relay_clauses.size
+  source = value.slice(0, source_size) else panic("`clauses` is the start of `value`")
   has_only_loopback_addresses(source)
     or has_uid_comment(source)
     or (by == 4 and words[..by].join(" ").equals_no_case_ascii("from mail pickup service"))
@@ -163,7 +164,7 @@ fn is_loopback(address: [u8]) -> Bool {
 const ends_comment_word = ascii_set(" \t\r\n()")
 
 fn has_uid_comment(source: [u8]) -> Bool {
-  find_comments(source).any(((start, end)) => {
+  find_comments(source).0.any(((start, end)) => {
     source[start + 1..end].trim_start().cut_in(ends_comment_word).0.equals_no_case_ascii("uid")
   })
 }
@@ -214,24 +215,25 @@ fn find_by(words: [[u8]]) -> Size? {
 
 // Replaces every byte of a comment with a space, and so too a parenthesis that's never closed.
 fn blank_comments(value: [u8]) -> List<u8> {
+  (comments, unclosed) = find_comments(value)
   var bare = copy value, blanked_from = value.size
-  for (start, end) in reverse find_comments(value) {
+  for (start, end) in reverse comments {
     if start > blanked_from { continue }  // It's nested in the last one.
     for at in start..=end { bare[at] = ' ' }
     blanked_from = start
   }
 
-  for edit byte in bare {
-    if byte == '(' { byte = ' ' }
-  }
-
+  for at in unclosed { bare[at] = ' ' }
   bare
 }
 
-// Returns the positions of each comment's parentheses, in the order that they close. Comments nest,
-// and may hold a semicolon or "by". A parenthesis that's never closed begins none, or one in the
-// sender's name could hide the stamp.
-fn find_comments(value: [u8]) -> List<(Size, Size)> {
+// Returns the positions of each comment's parentheses, in the order that they close, and of those
+// that are never closed. Comments nest, and may hold a semicolon or "by". A parenthesis that's
+// never closed begins none, or one in the sender's name could hide the stamp.
+fn find_comments(value: [u8]) -> (List<(Size, Size)>, List<Size>) {
+  claim every comment in result.0 { comment.0 < comment.1 < value.size }
+  claim every at in result.1 { at < value.size }
+
   var comments = List<(Size, Size)>(), open = List<Size>(), escaped_at = -1
   for at, byte in value {
     if byte is not '(' | ')' | '\\' or at == escaped_at { continue }
@@ -244,5 +246,5 @@ fn find_comments(value: [u8]) -> List<(Size, Size)> {
     }
   }
 
-  comments
+  (comments, open)
 }

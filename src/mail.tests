@@ -215,3 +215,5 @@ test "a sender may have no name" {
   )
   expect sender_of(clauses) == ""
 }
+
+test "an escaped parenthesis stays in a name" { expect sender_of(`from (a\(b by mx`) == `a\(b` }
