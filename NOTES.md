@@ -1,7 +1,7 @@
 # Notes
 
 ## Open questions about the spec
-1. **How should a time look in the hour that's repeated when clocks go back?** Written bare, a minute's window in New York would read `2026-11-01 01:59:30 to 2026-11-01 01:00:30`, later alerts would seem to come first, and 01:30:00 could be either of two moments. That goes against rules 2, 3 and 6. So here just those times are followed by their offset from UTC, as in `2026-11-01 01:59:30 -04:00 to 2026-11-01 01:00:30 -05:00`, though the ticket for `--zone` shows no offsets.
+1. **Is `Tue Jan  5 03:10:02 EST 2027` a mailbox's date?** Here it isn't, and nor is one without seconds, since the mbox library reads neither. That matters only for a message with no Date, Received or Subject field, which is then part of the message before it.
 
 ## Rules that must always hold
 1. A hop is thrown out exactly when its stamp is earlier than the hop before it by more than the tolerance.
@@ -36,7 +36,7 @@
 - If a message has two Date fields, the first counts.
 - Every message is an alert, even a duplicate or one that's flagged as deleted. The exception is the folder's own data that Dovecot and Alpine put first, which has no position. A message is taken for that only if it has their X-IMAP field, their subject and no Received field.
 - A separator is a line that starts with "From " and has what looks like a time and a year, just an address, a dash or nothing. Any other line, such as "From root" or one that's quoted with ">", is part of the message before it.
-- A separator begins a message if it's the archive's first line, ends in a mailbox's date, or has a Date, Received or Subject field in the header under it. Otherwise it's a line of the body before it, even with no blank line above.
+- A separator begins a message if it's the archive's first line, ends in a mailbox's date, or has a Date, Received or Subject field in the header under it. Otherwise it's a line of the body before it, and ends a header above it as a blank line would.
 - A mailbox's date is a real date, written as asctime's with a weekday and seconds, or as IMAP's `05-Jan-2027 03:10:02 +0000`. It may have a numeric offset, but not a zone's name.
 - A quoted separator in a header, as in ">From root …", is skipped.
 - A field whose last line has no line ending isn't read, since half of a time can look like another time.
@@ -50,7 +50,7 @@
 - A Date comes from the sender's clock. The sender is the name after "from" in the bottom Received field, stamped or not. If that field doesn't begin with "from", or the name is `localhost`, or it says `with local` or any `with local-…`, the sender is the field's own relay. Comments and case are ignored in deciding.
 - README.md gives three more signs of a relay's own mail, which come before the field's `by`. A field with no `by` has none of them. Anything in square brackets counts as an address, so `[unknown]` is one that isn't loopback. A nested comment counts as a comment.
 - The sender has no name if there's no Received field, or if "from" is followed by nothing but the relay's own clause, as in `from (unknown) by mx`.
-- Bytes in a name that aren't UTF-8 are read as U+FFFD, so names that differ only in those bytes are one host.
+- Bytes in a name that aren't UTF-8 are read as U+FFFD, so names that differ only in those bytes are one host. But if a message declares a charset, such a name may be read by that instead. One host can then have two names, and a correction matches only one.
 - A `dated` row ends with the sender, if it has a name, even when the Date is unreadable.
 - Control characters in a subject or any host's name are printed as U+FFFD, and a tab as a space.
 

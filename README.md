@@ -53,7 +53,7 @@ Timeline: 2 alerts (times in America/New_York, tolerance 30s)
     trusted    2027-01-04 22:19:40  inbox.example.com
 ```
 
-Each time is what a clock in that zone showed at that moment, with summer time where it applies. The windows, discards, conflicts and order are the same as in UTC, and so are lengths of time and a survey. Without `--zone`, times are in UTC. The machine's own zone is never used.
+Each time is what a clock in that zone showed at that moment, with summer time where it applies. The windows, discards, conflicts and order are the same as in UTC, and so are lengths of time and a survey. Without `--zone`, times are in UTC. The machine's own zone is never used. `--zone EST` has no summer time, so give `America/New_York` for that.
 
 **The times in a clocks file stay in UTC,** even with `--zone`. So take a correction's `from` and `until` from a timeline that's printed without it.
 
@@ -80,7 +80,7 @@ db1.example.com -> relay.example.com  1 step  2s to 2s
 relay.example.com -> inbox.example.com  1 step  1s to 1s
 ```
 
-Each line is a link from one host to the next, with the least and the greatest gap between their clocks' readings. A link is `suspect` if its least gap is further from zero than the tolerance. A negative gap means that the first clock is ahead of the second. A positive one means that it's behind, or just that the mail was delayed.
+Each line is a link from one host to the next, with the least and the greatest gap between their clocks' readings. A link is `suspect` if its least gap is further from zero than the tolerance. A negative gap means that the first clock is ahead of the second. A positive one means that it's behind, or just that the mail was delayed. A clock that was slow only some of the time isn't marked `suspect`. It shows in the greatest gap, as a delay does.
 
 Here the inbox and the relay agree with each other, and db1 agrees with them. So lb1 is about 11 minutes fast, web1 about 40 seconds fast, and the filter nearly 7 minutes slow.
 
@@ -94,6 +94,8 @@ filter.example.com slow 6m51s from 2027-01-05 03:00:00 until 2027-01-05 03:10:00
 ```
 
 A host matches by its whole name, ignoring ASCII case. The length is written like a tolerance, in one word. `from` (included) and `until` (excluded) are each optional. They're in UTC, and are compared with what the clock read, before correction. One host's periods can't overlap. All the corrections go in one file, since a second `--clocks` is refused.
+
+After a fast clock is set back, it reads some minutes twice, and a correction can't tell those apart. It moves the readings from both passes, or from neither.
 
 The first bad line is named on standard error, and no report is printed. A line that matches no reading only gets a warning. To see what's left, survey again with `--clocks`. Here that leaves just the link from the filter to the inbox, where the alert may simply have waited.
 
@@ -127,7 +129,7 @@ An alert is taken to have begun on its first relay if the bottom Received field 
 - a comment's first word is `uid`, as in dma's `from root (uid 0)`, or
 - the words are IIS's `from mail pickup service`.
 
-That can be wrong either way. Mail that reaches a relay through a tunnel or a local proxy looks like the relay's own, so its Date gets the relay's correction and not its real sender's. A host's mail to its own network address, or to `[::ffff:127.0.0.1]`, isn't recognized, and keeps the name that it gave. The `dated` row shows which sender was chosen.
+That can be wrong either way. Mail that reaches a relay through a tunnel or a local proxy looks like the relay's own, so its Date gets the relay's correction and not its real sender's. A host's mail to its own network address, or to `[::ffff:127.0.0.1]`, isn't recognized, and keeps the name that it gave. qmail's and nullmailer's mail may not name its sender, and then no correction for that host moves its Date. The `dated` row shows which sender was chosen.
 
 **A relay's name is the word after its `by`,** but never `with`, `id`, `via` or `for`, in any case. Those begin other clauses, as in `by (unknown) with SMTP`. Such a hop is shown as `(unnamed relay)`. It still counts toward the window, but gives no link and can't be corrected. The same goes for a relay that really has one of those names. If a relay with no name is followed by any other word, that's taken for its name.
 

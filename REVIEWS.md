@@ -1,5 +1,7 @@
 # Reviews
 
+The owner has since settled every question below, and each bug is fixed or admitted in NOTES.md. README.md and NOTES.md say what holds today.
+
 ## 2027-01-07, a second look (a03dc15)
 Two small bugs were found, both in hosts' names and both on unusual input. The code hasn't changed since the review below, so its bug and its questions are still open.
 
