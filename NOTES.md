@@ -1,21 +1,15 @@
 # Notes
 
-## Open questions about the spec
-1. **Is `Tue Jan  5 03:10:02 EST 2027` a mailbox's date?** Here it isn't, and nor is one without seconds, since the mbox library reads neither. That matters only for a message with no Date, Received or Subject field, which is then part of the message before it.
-
 ## Rules that must always hold
 1. A hop is thrown out exactly when its stamp is earlier than the hop before it by more than the tolerance.
 2. If the trusted clocks are within the tolerance once corrected, the time that an alert really fired is inside its window.
 3. A window is no wider than it has to be, and never starts after it ends.
 4. An alert is conflicting, and off the timeline, exactly when no time fits its Date and its trusted hops.
-5. No alert is lost or shown twice.
+5. No alert is lost or shown twice. Every message that has a separator and a Date, Received or Subject field is shown, except for the folder's own data.
 6. Alerts are in order of window start, and then of archive position, so the same archive always prints the same timeline.
 7. Corrections give exactly the windows, discards, conflicts and order that the archive would give if those clocks had been right.
-8. Each reading is corrected at most once, by the line for its own host and period, whatever the order of the lines.
-9. A zone changes only how times are written. Every alert has the same window, discards or conflict as in UTC.
-10. Each printed time is right for its own moment, even where one archive spans winter and summer.
-11. Correcting a host moves a Date exactly when that host is the alert's sender, and the period fits.
-12. Every message that has a separator and a Date, Received or Subject field is shown, once. The only exception is the folder's own data.
+8. A correction moves a reading exactly when it's for that reading's host and period, and a Date's host is the alert's sender. No reading is moved twice, whatever the order of the lines.
+9. A zone changes only how times are written, and each is right for its own moment, even where one archive spans winter and summer.
 
 ## Other rules
 ### Windows and hops
@@ -37,7 +31,7 @@
 - Every message is an alert, even a duplicate or one that's flagged as deleted. The exception is the folder's own data that Dovecot and Alpine put first, which has no position. A message is taken for that only if it has their X-IMAP field, their subject and no Received field.
 - A separator is a line that starts with "From " and has what looks like a time and a year, just an address, a dash or nothing. Any other line, such as "From root" or one that's quoted with ">", is part of the message before it.
 - A separator begins a message if it's the archive's first line, ends in a mailbox's date, or has a Date, Received or Subject field in the header under it. Otherwise it's a line of the body before it, and ends a header above it as a blank line would.
-- A mailbox's date is a real date, written as asctime's with a weekday and seconds, or as IMAP's `05-Jan-2027 03:10:02 +0000`. It may have a numeric offset, but not a zone's name.
+- A mailbox's date is a real date, written as asctime's with a weekday and seconds, or as IMAP's `05-Jan-2027 03:10:02 +0000`. It may have a numeric offset. A date with a zone's name, or without seconds, isn't one.
 - A quoted separator in a header, as in ">From root …", is skipped.
 - A field whose last line has no line ending isn't read, since half of a time can look like another time.
 - A separator that would begin an alert still does inside a body's Content-Length, unless the length ends where a message does and no Date, Received or Subject field follows the line. So a whole message that's pasted unquoted into a body shows as an alert of its own.
