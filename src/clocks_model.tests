@@ -2,7 +2,7 @@
 // rewrites the archive as right clocks would have written it, and model.tests checks the timeline
 // of that.
 import server/scenarios { CommandResult, run_command }
-import ./main
+import ./command { warning, with_command }
 
 table Host | text: Str | lower: Str {
   db       | "db1"     | "db1"
@@ -115,7 +115,7 @@ fn warnings(mails: [Mail], lines: [Line]) -> Text {
   var text = ""
   for index, line in lines {
     if not mails.any(mail => mail.readings().any(reading => line.matches(reading))) {
-      text.add("pager-timeline: warning: line {index + 1} of the clocks file matches no reading\n")
+      text.add(warning("line {index + 1} of the clocks file matches no reading"))
     }
   }
 
@@ -161,7 +161,7 @@ fn expected_survey(mails: [Mail], lines: [Line], slack: Int) -> Text {
 }
 
 fn with_clocks(lines: [Line], scene: fn()) {
-  scenarios.run(main.main, autostart: false, files: [("clocks", file_of(lines))], scene)
+  with_command(files: [("clocks", file_of(lines))], scene)
 }
 
 test "corrections in either order give the report that right clocks would have" (

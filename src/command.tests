@@ -1,6 +1,10 @@
-// Runs the real main on an archive that's written out in a test.
+// Runs the real main on a simulated machine.
 import server/scenarios { CommandResult, run_command }
 import ./main
+
+// README.md's example, and its timeline at a tolerance of 30s.
+pub const outage: [u8] = embed "../examples/outage.mbox"
+pub const outage_timeline: [u8] = embed "../examples/outage.txt"
 
 // `headers` has a blank line between one message's header and the next.
 pub fn archive_of(headers: Str) -> Text {
@@ -9,11 +13,22 @@ pub fn archive_of(headers: Str) -> Text {
     .join("")
 }
 
-pub fn expect_run(options: Str, archive: Str, expected: CommandResult, clocks: Str = "") {
-  scenarios.run(
-    main.main,
-    autostart: false,
-    files: [("a.mbox", archive), ("clocks", clocks)],
-    () => { expect run_command("-t 30s {options} a.mbox") == expected },
-  )
+// Within `scene`, `run_command` runs main on a machine that has these files.
+pub fn with_command(files: [(Str, [u8])] = [], scene: fn()) {
+  scenarios.run(main.main, autostart: false, files: files, scene)
 }
+
+// Runs the command on `archive` at a tolerance of 30s. The file named "clocks" holds `clocks`.
+pub fn expect_run(options: Str, archive: [u8], expected: CommandResult, clocks: Str = "") {
+  with_command(files: [("a.mbox", archive), ("clocks", clocks)], () => {
+    expect run_command("-t 30s {options} a.mbox") == expected
+  })
+}
+
+pub fn printed(report: [u8]) -> CommandResult { CommandResult { stdout: report.utf8_lossy() } }
+
+pub fn refusal(message: Str) -> CommandResult {
+  CommandResult { exit_code: 2, stderr: "pager-timeline: {message}\n" }
+}
+
+pub fn warning(message: Str) -> Text { "pager-timeline: warning: {message}\n" }

@@ -1,52 +1,42 @@
-// These tests run the real main on a simulated machine.
-import server/scenarios { CommandResult, run_command, start_command }
+// The command line, the files that it names, and the exit codes.
+import server/scenarios { run_command, start_command }
+import ./command { outage, outage_timeline, printed, refusal, warning, with_command }
 
-const outage: [u8] = embed "../examples/outage.mbox"
-const outage_timeline: [u8] = embed "../examples/outage.txt"
 const separator = "From alerts@example.com Tue Jan  5 03:12:21 2027\n"
 
-fn with_tool(scene: fn()) {
-  scenarios.run(main, autostart: false, files: [("outage.mbox", outage.utf8_lossy())], scene)
-}
-
 test "an archive is read from a file or from standard input" with scenarios {
-  with_tool(() => {
-    expected = CommandResult { stdout: outage_timeline.utf8_lossy() }
+  with_command(files: [("outage.mbox", outage)], () => {
+    expected = printed(outage_timeline)
     expect run_command("--tolerance 30s outage.mbox") == expected
-    expect run_command("-t 30s", input: outage.utf8_lossy()) == expected
-    expect run_command("-t 30s -", input: outage.utf8_lossy()) == expected
+    expect run_command("-t 30s", input: outage) == expected
+    expect run_command("-t 30s -", input: outage) == expected
   })
 }
 
 test "an empty archive has an empty timeline" with scenarios {
-  with_tool(() => {
+  with_command(() => {
     expect run_command("-t 0s", input: "")
-      == CommandResult { stdout: "Timeline: 0 alerts (times in UTC, tolerance 0s)\n" }
+      == printed("Timeline: 0 alerts (times in UTC, tolerance 0s)\n")
   })
 }
 
 test "a folder's own data isn't an alert, but only the first message can be that" with scenarios {
-  with_tool(() => {
+  with_command(() => {
     folder_data = "{separator}Subject: DON'T DELETE THIS MESSAGE -- FOLDER INTERNAL DATA\n"
       + "X-IMAP: 1799118000 0000000003\n\nThis isn't mail.\n\n"
     expect run_command("-t 30s", input: folder_data + outage.utf8_lossy())
-      == CommandResult { stdout: outage_timeline.utf8_lossy() }
+      == printed(outage_timeline)
     expect run_command("-t 30s", input: folder_data.repeat(2)).stdout
       .starts_with("Timeline: 1 alert ")
 
     hidden = "From MAILER-DAEMON\nReceived: by mx; soon\n\n"
     expect run_command("-t 30s", input: "{folder_data}{hidden}{separator}\n{hidden}").stderr
-      == "pager-timeline: warning: the folder's own data may hide an alert\n"
-        + "pager-timeline: warning: alert #1 may hide another\n"
+      == warning("the folder's own data may hide an alert") + warning("alert #1 may hide another")
   })
 }
 
-fn refusal(message: Str) -> CommandResult {
-  CommandResult { exit_code: 2, stderr: "pager-timeline: {message}\n" }
-}
-
 test "an archive that can't be read prints no timeline" with scenarios {
-  with_tool(() => {
+  with_command(() => {
     expect run_command("-t 30s missing") == refusal("\"missing\": no such file or folder")
     expect run_command("-t 30s", input: "Subject: hello\n") == refusal(
       "the file isn't an mbox, because it doesn't begin with a From line that ends in LF or CR LF"
@@ -55,7 +45,7 @@ test "an archive that can't be read prints no timeline" with scenarios {
 }
 
 test "the tolerance is required, and its range is checked" with scenarios {
-  with_tool(() => {
+  with_command(files: [("outage.mbox", outage)], () => {
     outcome = run_command("outage.mbox {each("", "-t soon", "-t 30", "-t -1s", "-t 10100y")}")
     expect outcome.exit_code == 2
       and outcome.stdout == ""
@@ -64,18 +54,18 @@ test "the tolerance is required, and its range is checked" with scenarios {
 }
 
 test "the largest tolerance is 10,000 years, and its windows aren't clamped" with scenarios {
-  with_tool(() => {
+  with_command(() => {
     archive = "{separator}Date: 1 Jan 0000 00:00:00 +0000\n\n"
       + "{separator}Date: 31 Dec 9999 23:59:59 +0000\n\n"
-    printed = run_command("-t 87658200h", input: archive).stdout
-    expect printed.contains("\n-10000-01-01 00:00:00 to 10000-01-01 00:00:00  #1")
-    expect printed.contains("\n-0001-12-31 23:59:59 to 19999-12-31 23:59:59  #2")
+    stdout = run_command("-t 87658200h", input: archive).stdout
+    expect stdout.contains("\n-10000-01-01 00:00:00 to 10000-01-01 00:00:00  #1")
+    expect stdout.contains("\n-0001-12-31 23:59:59 to 19999-12-31 23:59:59  #2")
     expect run_command("-t 87658200h1us", input: archive).exit_code == 2
   })
 }
 
 test "a reader that goes away ends the tool with 141" with scenarios {
-  with_tool(() => {
+  with_command(files: [("outage.mbox", outage)], () => {
     process = start_command("-t 30s outage.mbox")
     process.close_output()
     expect process.wait_for_exit(1m) == 141
@@ -83,9 +73,8 @@ test "a reader that goes away ends the tool with 141" with scenarios {
 }
 
 test "a second clocks file is a bad option" with scenarios {
-  files = [("a.txt", "db1 slow 10m\n"), ("b.txt", "relay slow 10m\n")]
-  scenarios.run(main, autostart: false, files: files.map(x => (x.0, x.1.bytes)), () => {
-    outcome = run_command("-t 30s --clocks a.txt --clocks b.txt", input: outage.utf8_lossy())
+  with_command(files: [("a.txt", "db1 slow 10m\n"), ("b.txt", "relay slow 10m\n")], () => {
+    outcome = run_command("-t 30s --clocks a.txt --clocks b.txt", input: outage)
     expect outcome.exit_code == 2 and outcome.stdout == "" and outcome.stderr.contains("--clocks")
   })
 }
@@ -104,33 +93,29 @@ type Arguments = List<Argument> where it.size <= 5
 
 test "every file on a command line is used, or else the line is refused" (arguments: Arguments)
     with scenarios {
-  files = [
+  other_archive = outage.replace("Disk full", "Disk empty")
+  files: List<(Str, [u8])> = [
     ("a.txt", "db1.example.com slow 1s\n"),
     ("b.txt", "relay.example.com slow 2s\n"),
-    ("outage.mbox", outage.utf8_lossy()),
-    ("b.mbox", outage.utf8_lossy().replace("Disk full", "Disk empty")),
+    ("outage.mbox", outage),
+    ("b.mbox", other_archive),
   ]
   has_one_of_each = arguments.count(argument => argument is :clocks | :other_clocks) <= 1
     and arguments.count(argument => argument is :archive | :other_archive) <= 1
 
-  scenarios.run(
-    main,
-    autostart: false,
-    files: files.map(((name, text)) => (name, text.bytes)),
-    () => {
-      line = arguments.map(argument => argument.text).join(" ")
-      outcome = run_command("-t 30s {line}", input: outage.utf8_lossy())
-      if outcome.exit_code == 0 {
-        expect arguments.all(argument => outcome.stdout.contains(argument.sign))
-      } else {
-        expect outcome.exit_code == 2 and outcome.stdout == "" and not has_one_of_each
-      }
-    },
-  )
+  with_command(files: files, () => {
+    line = arguments.map(argument => argument.text).join(" ")
+    outcome = run_command("-t 30s {line}", input: outage)
+    if outcome.exit_code == 0 {
+      expect arguments.all(argument => outcome.stdout.contains(argument.sign))
+    } else {
+      expect outcome.exit_code == 2 and outcome.stdout == "" and not has_one_of_each
+    }
+  })
 }
 
 test "an archive that's named --clocks isn't a second clocks file" with scenarios {
-  scenarios.run(main, autostart: false, files: [("a.txt", ""), ("--clocks", "")], () => {
+  with_command(files: [("a.txt", ""), ("--clocks", "")], () => {
     expect run_command("-t 30s --clocks a.txt -- --clocks").exit_code == 0
   })
 }

@@ -1,7 +1,7 @@
 // Compares all that the command prints with a slow model that's written from the spec and NOTES.md.
 // The model uses none of the program's code. It finds a window by trying every second.
 import server/scenarios { CommandResult, run_command }
-import ./main
+import ./command { with_command }
 
 // Times are seconds after 12:00:00, in a range so small that ties and near misses are common.
 type Second = Int where 20 <= it <= 32
@@ -132,7 +132,7 @@ fn expected_output(mails: [Mail], slack: Int) -> Text {
 }
 
 fn expect_agreement(mails: [Mail], slack: Int) {
-  scenarios.run(main.main, autostart: false, () => {
+  with_command(() => {
     expect run_command("-t {slack}s", input: archive_of(mails))
       == CommandResult { stdout: expected_output(mails, slack) }
   })

@@ -1,6 +1,6 @@
 // The owner's examples of which host gave each Date and stamp, run through the real main.
-import server/scenarios { CommandResult }
-import ./command { archive_of, expect_run }
+import server/scenarios
+import ./command { archive_of, expect_run, printed }
 
 test "a host's correction moves the Date of its own mail" with scenarios {
   archive = archive_of("""
@@ -45,7 +45,7 @@ test "a host's correction moves the Date of its own mail" with scenarios {
         trusted    2027-01-05 03:12:00  db1  (read 2027-01-05 03:02:00, 10m0s slow)
 
     """
-  expect_run("--clocks clocks", archive, CommandResult { stdout }, "db1 slow 10m\n")
+  expect_run("--clocks clocks", archive, printed(stdout), "db1 slow 10m\n")
 }
 
 test "only loopback addresses before the bottom field's by make mail a host's own" with scenarios {
@@ -88,7 +88,7 @@ test "only loopback addresses before the bottom field's by make mail a host's ow
         trusted    2027-01-05 03:13:02  db1  (read 2027-01-05 03:15:02, 2m0s fast)
 
     """
-  expect_run("--clocks clocks", archive, CommandResult { stdout }, "db1 fast 2m\n")
+  expect_run("--clocks clocks", archive, printed(stdout), "db1 fast 2m\n")
 }
 
 const nameless_relays = archive_of("""
@@ -126,7 +126,7 @@ test "a relay with no name isn't named by its next clause" with scenarios {
         trusted    2027-01-05 03:12:03  (unnamed relay)
 
     """
-  expect_run("", nameless_relays, CommandResult { stdout })
+  expect_run("", nameless_relays, printed(stdout))
 }
 
 test "a relay with no name gives no link" with scenarios {
@@ -135,5 +135,5 @@ test "a relay with no name gives no link" with scenarios {
     web1 -> id.example.com  1 step  2s to 2s
 
     """
-  expect_run("--survey", nameless_relays, CommandResult { stdout })
+  expect_run("--survey", nameless_relays, printed(stdout))
 }

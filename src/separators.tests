@@ -1,10 +1,6 @@
 // Archives in which it's hard to tell where an alert begins, run through the real main.
 import server/scenarios { CommandResult }
-import ./command { expect_run }
-
-fn warning(position: Int) -> Text {
-  "pager-timeline: warning: alert #{position} may hide another\n"
-}
+import ./command { expect_run, printed, warning }
 
 test "an alert after a malformed separator gets a warning" with scenarios {
   archive = """
@@ -59,7 +55,7 @@ test "an alert after a malformed separator gets a warning" with scenarios {
         trusted    2027-01-05 03:30:01  relay
 
     """
-  expect_run("", archive, CommandResult { stdout, stderr: warning(2) })
+  expect_run("", archive, CommandResult { stdout, stderr: warning("alert #2 may hide another") })
 }
 
 test "an alert that's joined to a line with no ending gets a warning, in a survey too"
@@ -94,7 +90,10 @@ test "an alert that's joined to a line with no ending gets a warning, in a surve
     db1 -> relay  2 steps  1s to 1s
 
     """
-  expect_run("--survey", archive, CommandResult { stdout, stderr: warning(1) })
+  expect_run("--survey", archive, CommandResult {
+    stdout,
+    stderr: warning("alert #1 may hide another"),
+  })
 }
 
 test "a body's From line begins no alert, but a bare or a dated separator does" with scenarios {
@@ -150,5 +149,5 @@ test "a body's From line begins no alert, but a bare or a dated separator does" 
         trusted    2027-01-05 03:20:01  relay
 
     """
-  expect_run("", archive, CommandResult { stdout })
+  expect_run("", archive, printed(stdout))
 }

@@ -1,7 +1,7 @@
 // Compares the command with a slow model of where alerts begin and which may hide another. The
 // model uses none of the program's code. It keeps each body as a list of lines, and searches that.
 import server/scenarios { CommandResult, run_command }
-import ./main
+import ./command { warning, with_command }
 
 const good_separator = "From a@example.com Tue Jan  5 03:10:02 2027"
 
@@ -82,9 +82,7 @@ fn may_hide_another(body: [Text]) -> Bool {
 fn warnings(alerts: [Found]) -> Text {
   var text = ""
   for index, alert in alerts {
-    if may_hide_another(alert.body) {
-      text.add("pager-timeline: warning: alert #{index + 1} may hide another\n")
-    }
+    if may_hide_another(alert.body) { text.add(warning("alert #{index + 1} may hide another")) }
   }
 
   text
@@ -103,7 +101,7 @@ test "the report has just the alerts that begin, and names each that may hide an
   alerts = alerts_in(mails)
   tidy = alerts.map(alert => Mail { start: :good, header: alert.header, body: [] })
   options = each("-t 30s", "-t 30s --survey")
-  scenarios.run(main.main, autostart: false, () => {
+  with_command(() => {
     stdout = run_command(options, input: archive_of(tidy, "\n")).stdout
     expect run_command(options, input: archive_of(mails, each("\n", "\r\n")))
       == CommandResult { stdout, stderr: warnings(alerts) }
@@ -115,7 +113,7 @@ test "wherever a body is cut, the archive that's joined to it loses no alert wit
   header = "{good_separator}\nSubject: a\n\n"
   body = "From the logs:\n\nFrom 10.0.0.1:8080 we got 1200 errors\n12 > 10\n\n"
   second = "{good_separator}\nReturn-Path: <>\nReceived: by mx; soon\nSubject: Second\n\nbody\n"
-  scenarios.run(main.main, autostart: false, () => {
+  with_command(() => {
     for size in 0..=body.size {
       outcome = run_command("-t 30s", input: header + body.first_bytes(size) + second)
       expect outcome.stdout.contains("Second") != outcome.stderr.contains("may hide another")
@@ -138,7 +136,7 @@ test "quoting a body's From line changes nothing, if no alert's field or date go
     + below_stray.map(field => field.text)
   above = header.join("\n") + "\n\n"
   below = "{start.text}\n{body.map(line => "{line.text}\n").join("")}{good_separator}\n"
-  scenarios.run(main.main, autostart: false, () => {
+  with_command(() => {
     expect run_command("-t 30s", input: above + below)
       == run_command("-t 30s", input: "{above}>{below}")
   })

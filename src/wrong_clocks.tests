@@ -1,6 +1,6 @@
 // The owner's examples of senders, corrections and surveys, run through the real main.
 import server/scenarios { CommandResult }
-import ./command { archive_of, expect_run }
+import ./command { archive_of, expect_run, printed, refusal, warning }
 
 test "a dated row ends with the sender, if it has a name" with scenarios {
   archive = archive_of("""
@@ -65,7 +65,7 @@ test "a dated row ends with the sender, if it has a name" with scenarios {
         dated      2027-01-05 03:07:00
 
     """
-  expect_run("", archive, CommandResult { stdout })
+  expect_run("", archive, printed(stdout))
 }
 
 const three_wrong_clocks = archive_of("""
@@ -110,7 +110,7 @@ test "corrected clocks put the alerts in their true order" with scenarios {
         trusted    2027-01-05 03:13:04  inbox
 
     """
-  expect_run("--clocks clocks", three_wrong_clocks, CommandResult { stdout }, clocks)
+  expect_run("--clocks clocks", three_wrong_clocks, printed(stdout), clocks)
 }
 
 test "a correction can discard a hop, cause a conflict or make a stamp unreadable" with scenarios {
@@ -155,7 +155,7 @@ test "a correction can discard a hop, cause a conflict or make a stamp unreadabl
         conflict   the trail goes back from 2027-01-05 03:20:00 to 2027-01-05 03:15:01, by more than twice the tolerance
 
     """
-  expect_run("--clocks clocks", archive, CommandResult { stdout }, clocks)
+  expect_run("--clocks clocks", archive, printed(stdout), clocks)
 }
 
 test "a host's correction moves the Date of mail that it took with local-esmtp" with scenarios {
@@ -192,7 +192,7 @@ test "a host's correction moves the Date of mail that it took with local-esmtp" 
         trusted    2027-01-05 03:15:01  relay.example.com
 
     """
-  expect_run("--clocks clocks", archive, CommandResult { stdout }, "web1.example.com fast 2m\n")
+  expect_run("--clocks clocks", archive, printed(stdout), "web1.example.com fast 2m\n")
 }
 
 const one_alert = archive_of("""
@@ -200,10 +200,6 @@ const one_alert = archive_of("""
   Date: Tue, 5 Jan 2027 03:00:00 +0000
   Subject: One
   """)
-
-fn refusal(message: Str) -> CommandResult {
-  CommandResult { exit_code: 2, stderr: "pager-timeline: {message}\n" }
-}
 
 test "an overlap is named ahead of a later line that's malformed" with scenarios {
   clocks = """
@@ -273,7 +269,7 @@ test "a line applies to its own host and period, and one that matches nothing ge
         trusted    2027-01-05 03:10:01  relay
 
     """
-  stderr = "pager-timeline: warning: line 3 of the clocks file matches no reading\n"
+  stderr = warning("line 3 of the clocks file matches no reading")
   expect_run("--clocks clocks", archive, CommandResult { stdout, stderr }, clocks)
 }
 
@@ -287,7 +283,7 @@ test "a survey lists the links, with the most suspect first" with scenarios {
     relay -> inbox  2 steps  1s to 30s
 
     """
-  expect_run("--survey", three_wrong_clocks, CommandResult { stdout })
+  expect_run("--survey", three_wrong_clocks, printed(stdout))
 }
 
 test "a survey uses corrected times, passes over a missing stamp and stops at a missing name"
@@ -316,5 +312,5 @@ test "a survey uses corrected times, passes over a missing stamp and stops at a 
     web1 -> relay  1 step  30s to 30s
 
     """
-  expect_run("--survey --clocks clocks", archive, CommandResult { stdout }, "web1 fast 2m\n")
+  expect_run("--survey --clocks clocks", archive, printed(stdout), "web1 fast 2m\n")
 }

@@ -1,52 +1,12 @@
 // Examples of --zone, run through the real main.
-import server/scenarios { CommandResult, run_command }
-import ./command { archive_of, expect_run }
-import ./main
+import server/scenarios { run_command }
+import ./command { archive_of, expect_run, outage, outage_timeline, printed, refusal, with_command }
 
-const utc_timeline: [u8] = embed "../examples/outage.txt"
+const new_york_timeline: [u8] = embed "../examples/new_york.txt"
 const survey: [u8] = embed "../examples/survey.txt"
 
-const outage = archive_of("""
-  Received: from relay.example.com by inbox.example.com with ESMTP; Tue, 05 Jan 2027 03:12:21 +0000
-  Received: from web1.example.com by relay.example.com with ESMTP; Tue, 05 Jan 2027 03:12:20 +0000
-  Date: Tue, 05 Jan 2027 03:13:00 +0000
-  Subject: Checkout is returning 500s
-
-  Received: from lb1.example.com by inbox.example.com with ESMTP; Tue, 05 Jan 2027 03:14:02 +0000
-  Date: Tue, 05 Jan 2027 03:25:00 +0000
-  Subject: No healthy backends
-
-  Received: from filter.example.com by inbox.example.com with ESMTP; Tue, 05 Jan 2027 03:19:40 +0000
-  Received: from relay.example.com by filter.example.com with ESMTP; Tue, 05 Jan 2027 03:03:12 +0000
-  Received: from db1.example.com by relay.example.com with ESMTP; Tue, 05 Jan 2027 03:10:02 +0000
-  Date: Tue, 05 Jan 2027 03:10:00 +0000
-  Subject: Disk full on db1
-  """)
-
 test "windows, rows and conflicts are in the zone, and lengths stay as they are" with scenarios {
-  stdout = """
-    Timeline: 2 alerts (times in America/New_York, tolerance 30s)
-
-    2027-01-04 22:09:30 to 2027-01-04 22:10:30  #3  Disk full on db1
-        dated      2027-01-04 22:10:00  db1.example.com
-        trusted    2027-01-04 22:10:02  relay.example.com
-        discarded  2027-01-04 22:03:12  filter.example.com  (6m50s before the previous hop)
-        trusted    2027-01-04 22:19:40  inbox.example.com
-
-    2027-01-04 22:12:30 to 2027-01-04 22:12:50  #1  Checkout is returning 500s
-        dated      2027-01-04 22:13:00  web1.example.com
-        trusted    2027-01-04 22:12:20  relay.example.com
-        trusted    2027-01-04 22:12:21  inbox.example.com
-
-    Conflicting: 1 alert (not on the timeline)
-
-    #2  No healthy backends
-        dated      2027-01-04 22:25:00  lb1.example.com
-        trusted    2027-01-04 22:14:02  inbox.example.com
-        conflict   the trail goes back from 2027-01-04 22:25:00 to 2027-01-04 22:14:02, by more than twice the tolerance
-
-    """
-  expect_run("--zone America/New_York", outage, CommandResult { stdout })
+  expect_run("--zone America/New_York", outage, printed(new_york_timeline))
 }
 
 test "one archive can span summer and winter" with scenarios {
@@ -78,7 +38,7 @@ test "one archive can span summer and winter" with scenarios {
         trusted    2026-12-31 23:59:52  relay.example.com
 
     """
-  expect_run("--zone Europe/Berlin", archive, CommandResult { stdout })
+  expect_run("--zone Europe/Berlin", archive, printed(stdout))
 }
 
 test "no window, order or conflict reads backward when clocks go back" with scenarios {
@@ -112,7 +72,7 @@ test "no window, order or conflict reads backward when clocks go back" with scen
         conflict   the trail goes back from 2026-11-01 01:02:00 -05:00 to 2026-11-01 01:58:00 -04:00, by more than twice the tolerance
 
     """
-  expect_run("--zone America/New_York", archive, CommandResult { stdout })
+  expect_run("--zone America/New_York", archive, printed(stdout))
 }
 
 test "what a clock read is in the zone, but the clocks file stays in UTC" with scenarios {
@@ -138,25 +98,23 @@ test "what a clock read is in the zone, but the clocks file stays in UTC" with s
         trusted    2027-01-05 14:00:02  relay.example.com
 
     """
-  expect_run("--zone Asia/Kolkata --clocks clocks", archive, CommandResult { stdout }, clocks)
+  expect_run("--zone Asia/Kolkata --clocks clocks", archive, printed(stdout), clocks)
 }
 
 test "the default is UTC, whatever the machine's own zone is" with scenarios {
-  scenarios.run(main.main, autostart: false, () => {
+  with_command(() => {
     expect run_command("{each("", "TZ=JST-9")} -t 30s {each("", "--zone UTC")}", input: outage)
-      == CommandResult { stdout: utc_timeline.utf8_lossy() }
+      == printed(outage_timeline)
   })
 }
 
 test "a zone leaves a survey as it is" with scenarios {
-  expect_run("--zone America/New_York --survey", outage, CommandResult {
-    stdout: survey.utf8_lossy(),
-  })
+  expect_run("--zone America/New_York --survey", outage, printed(survey))
 }
 
 test "the heading has an old name as it was given" with scenarios {
   stdout = "Timeline: 0 alerts (times in US/Eastern, tolerance 30s)\n"
-  expect_run("--zone US/Eastern", "", CommandResult { stdout })
+  expect_run("--zone US/Eastern", "", printed(stdout))
 }
 
 test "an unknown zone is named, before any file is read" with scenarios {
@@ -170,6 +128,6 @@ test "an unknown zone is named, before any file is read" with scenarios {
     "",
   )
   options = each("", "--survey", "--clocks missing")
-  stderr = "pager-timeline: --zone: no time zone is named \"{name}\"\n"
-  expect_run("--zone '{name}' {options}", outage, CommandResult { exit_code: 2, stderr })
+  message = "--zone: no time zone is named \"{name}\""
+  expect_run("--zone '{name}' {options}", outage, refusal(message))
 }

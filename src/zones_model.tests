@@ -1,7 +1,7 @@
 // Compares --zone with a slow model that uses none of the program's code and no zone database. It
 // rewrites each time in the UTC report, which model.tests and clocks_model.tests check.
 import server/scenarios { CommandResult, run_command }
-import ./main
+import ./command { with_command }
 
 // A minute, as a mail date gives it in UTC, as the UTC report does, and as the zone's report does.
 data Minute { mail: Text, utc: Text, local: Text, suffix: Text = "" }
@@ -97,7 +97,7 @@ test "a zone changes each time by its own offset, and changes nothing else" (
   change = changes[each(0..changes.size)]
   input = change.archive_of(mails)
   clocks = "db1 fast {skew}s\nmx1 slow {skew}s\n"
-  scenarios.run(main.main, autostart: false, files: [("clocks", clocks)], () => {
+  with_command(files: [("clocks", clocks)], () => {
     utc = run_command("-t {slack}s --clocks clocks", input: input)
     expect utc.exit_code == 0
     expect run_command("-t {slack}s --clocks clocks --zone {change.zone}", input: input)
