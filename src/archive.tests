@@ -1,29 +1,9 @@
+import ./archive_helpers {
+  alerts_in, folder_counters, folder_subject, hidden_alert, hiding_places, length_field, prose,
+  separator, stored, subjects,
+}
 import ./helpers { stamp_at }
 import ./hops { Hop }
-
-const separator = "From alerts@example.com Tue Jan  5 03:12:21 2027\n"
-
-fn read_in_chunks(file: [u8], chunk_size: Int) -> List<Alert> {
-  var start = 0
-  read(() => {
-    if start == file.size { return none }
-    chunk = copy file[start..min(start + chunk_size, file.size)]
-    start += chunk.size
-    chunk
-  }).alerts
-}
-
-// Returns the alerts' subjects, which mustn't depend on how the archive arrives.
-fn subjects(file: Str) -> List<Text> {
-  alerts = read_in_chunks(file, 1 << 20)
-  expect read_in_chunks(file, 1) == alerts
-  alerts.map(alert => alert.subject)
-}
-
-// Returns a message as it's stored, with its separator. Each line of the arguments ends in LF.
-fn stored(subject: Str, fields: Str = "", body: Str = "body\n") -> Text {
-  "{separator}{fields}Subject: {subject}\n\n{body}\n"
-}
 
 test "a duplicate is still an alert" {
   original = stored("a", "Message-ID: <1@example.com>\nDate: 5 Jan 2027 03:00:00 +0000\n")
@@ -39,7 +19,7 @@ test "a message is still an alert if it's flagged as deleted, or has a folder's 
 }
 
 test "a message with no header is still an alert, and its separator's date isn't used" {
-  expect read_in_chunks("{separator}\n{separator}\nbody\n", 64)
+  expect alerts_in("{separator}\n{separator}\nbody\n")
     == List.filled(2, Alert { date: none, route: [] })
 }
 
@@ -73,8 +53,6 @@ test "the separators of common mail programs begin an alert, even with no blank 
 test "a quoted separator above a header doesn't hide the header" {
   expect subjects(stored("a", ">{separator}")) == ["a"]
 }
-
-fn length_field(size: Int) -> Text { "Content-Length: {size}\n" }
 
 test "a Content-Length that ends at a later separator doesn't hide the alert in between" {
   // The last line ending is the blank line that comes before a separator.
@@ -130,11 +108,11 @@ test "an archive that's cut short keeps each alert that began, and gives none a 
   first = stored("a").replace("\n", newline)
   fields = "{length_field(5)}Received: by mx;\n\t{time}\nDate: {time}\n"
   file = first + stored("db12 is down", fields).replace("\n", newline)
-  whole = read_in_chunks(file, 64)
+  whole = alerts_in(file)
   expect whole[1].date is not none and whole[1].route.size == 1
 
   for size in first.size..=file.size {
-    alerts = read_in_chunks(file.bytes[..size], 64)
+    alerts = alerts_in(file.bytes[..size])
     expect alerts[0] == whole[0] and alerts.size <= 2
     if size >= first.size + separator.replace("\n", newline).size { expect alerts.size == 2 }
     last = alerts.get(1) else continue
@@ -146,7 +124,7 @@ test "an archive that's cut short keeps each alert that began, and gives none a 
 
 test "an archive that's cut short keeps every whole line of its last header" {
   header = "{separator}Subject: a\nReceived: by mx; 1 Jan 1970 00:01:00 +0000\n"
-  expect read_in_chunks(header + each("", "Dat", "Date: 1 Jan 1970 05:30:00 +05", "\nbod"), 64) == [
+  expect alerts_in(header + each("", "Dat", "Date: 1 Jan 1970 05:30:00 +05", "\nbod")) == [
     Alert {
       subject: "a",
       sender: "mx",
@@ -157,18 +135,18 @@ test "an archive that's cut short keeps every whole line of its last header" {
 }
 
 test "an alert that came by mail isn't taken for the folder's own data" {
-  counters = "X-IMAP: 1799118000 0000000003\n"
   hop = "Received: by mx; {each("5 Jan 2027 03:00:00 +0000", "soon")}\n"
-  subject = "DON'T DELETE THIS MESSAGE -- FOLDER INTERNAL DATA"
-  expect subjects(stored("a", hop + counters) + stored("b")) == ["a", "b"]
-  expect subjects(stored(subject, hop + counters) + stored("b")) == [subject, "b"]
-  expect subjects(stored(subject) + stored("b")) == [subject, "b"]
-  expect subjects((stored(subject, counters) + stored("b")).replace("\n", each("\n", "\r\n")))
-    == ["b"]
+  expect subjects(stored("a", hop + folder_counters) + stored("b")) == ["a", "b"]
+  expect subjects(stored(folder_subject, hop + folder_counters) + stored("b"))
+    == [folder_subject, "b"]
+  expect subjects(stored(folder_subject) + stored("b")) == [folder_subject, "b"]
+  expect subjects(
+    (stored(folder_subject, folder_counters) + stored("b")).replace("\n", each("\n", "\r\n"))
+  ) == ["b"]
 }
 
 test "an alert that was delivered locally isn't taken for the folder's own data" {
-  fields = "X-IMAP: 1799118000 0000000003\nDate: 5 Jan 2027 03:00:00 +0000\n"
+  fields = "{folder_counters}Date: 5 Jan 2027 03:00:00 +0000\n"
   expect subjects(stored("Disk full", fields) + stored("b")) == ["Disk full", "b"]
 }
 
@@ -176,7 +154,7 @@ test "an alert that was delivered locally isn't taken for the folder's own data"
 test "a quoted separator in a header costs the alert no hop and no Date" {
   hop = "Received: by mx; 1 Jan 1970 00:01:00 +0000\n"
   fields = each("{hop}>{separator}", ">>{separator}{hop}") + "Date: 1 Jan 1970 00:00:50 +0000\n"
-  expect read_in_chunks(stored("a", fields), 64) == [
+  expect alerts_in(stored("a", fields)) == [
     Alert {
       subject: "a",
       sender: "mx",
@@ -193,20 +171,15 @@ test "a false Content-Length doesn't hide an alert that has no Date, Received fi
 
 test "an archive that's cut in a field's second line doesn't give the time in its first" {
   cut = "{separator}Subject: a\nDate: 5 Jan 2027 08:40:00 GMT\n +05"
-  expect read_in_chunks(cut, 64) == [Alert { subject: "a", date: none, route: [] }]
+  expect alerts_in(cut) == [Alert { subject: "a", date: none, route: [] }]
 }
-
-fn hiding_places(take file: Text) -> List<Size> {
-  var unread: List<u8>? = file.into_bytes()
-  read(() => unread.take()).hiding_places
-}
-
-const hidden = "From MAILER-DAEMON\nReceived: by mx; soon\n\n"
 
 test "a warning names the alert that a Content-Length gives the text to, and only once" {
-  body = each("{separator}\n{hidden}", "{separator}text\nReceived: by mx\n\n").repeat(each(1, 2))
+  body =
+    each("{separator}\n{hidden_alert}", "{separator}text\nReceived: by mx\n\n").repeat(each(1, 2))
   covered = stored("a", length_field(body.size), body)
-  expect hiding_places(covered + stored("b") + covered + stored("c", body: hidden)) == [1, 3, 4]
+  expect hiding_places(covered + stored("b") + covered + stored("c", body: hidden_alert))
+    == [1, 3, 4]
 }
 
 test "an alert's own separator and header get no warning" {
@@ -218,10 +191,8 @@ test "a body that begins at a stray line can hide an alert" {
   expect hiding_places("{separator}Subject: a\ntext\nFrom root\nReceived: by mx\ntext\n") == [1]
 }
 
-const prose = "From 10.0.0.1:8080 we got 1200 errors\n"
-
 test "a From line that begins no alert is a line of the body before it" {
-  body = prose + each("text\nReceived: by mx\n", "\n{hidden}")
+  body = prose + each("text\nReceived: by mx\n", "\n{hidden_alert}")
   file = stored("a", body: prose) + stored("b", body: body) + stored("c")
   expect subjects(file) == ["a", "b", "c"] and hiding_places(file) == [2]
 }
@@ -236,6 +207,5 @@ test "a header is read past a stray line if its body begins with a From line" {
 }
 
 test "a From line in the folder's own data begins no alert" {
-  subject = "DON'T DELETE THIS MESSAGE -- FOLDER INTERNAL DATA"
-  expect subjects(stored(subject, "X-IMAP: 1799118000 0000000003\n", prose) + stored("a")) == ["a"]
+  expect subjects(stored(folder_subject, folder_counters, prose) + stored("a")) == ["a"]
 }

@@ -2,6 +2,7 @@
 // rewrites the archive as right clocks would have written it, and model.tests checks the timeline
 // of that.
 import server/scenarios { CommandResult, run_command }
+import ./archive_helpers { archive_of }
 import ./command { warning, with_command }
 
 table Host | text: Str | lower: Str {
@@ -94,21 +95,20 @@ fn mail_time(second: Int?) -> Text {
   if second is some(known) { "5 Jan 2027 12:00:{known} +0000" } else { "soon" }
 }
 
-fn archive_of(mails: [Mail], lines: [Line]) -> Text {
-  var archive = ""
+fn headers_of(mails: [Mail], lines: [Line]) -> Text {
+  var headers = ""
   for mail in mails {
     written = mail.readings().map(reading => rewritten(reading, lines))
-    archive.add("From a@example.com Tue Jan  5 12:00:00 2027\n")
     for at in reverse 1..written.size {
-      archive.add(
+      headers.add(
         "Received: from {written[at - 1].name} by {written[at].name}; {mail_time(written[at].second)}\n"
       )
     }
 
-    archive.add("Date: {mail_time(written[0].second)}\n\nbody\n\n")
+    headers.add("Date: {mail_time(written[0].second)}\n\n")
   }
 
-  archive
+  headers
 }
 
 fn warnings(mails: [Mail], lines: [Line]) -> Text {
@@ -172,8 +172,8 @@ test "corrections in either order give the report that right clocks would have" 
   good = without_bad_lines(drawn)
   lines = if each(false, true) { good.reversed() } else { good }
   with_clocks(lines, () => {
-    right = run_command("-t {slack}s", input: archive_of(mails, lines))
-    expect run_command("-t {slack}s --clocks clocks", input: archive_of(mails, []))
+    right = run_command("-t {slack}s", input: archive_of(headers_of(mails, lines)))
+    expect run_command("-t {slack}s --clocks clocks", input: archive_of(headers_of(mails, [])))
       == CommandResult { stdout: with_notes(right.stdout), stderr: warnings(mails, lines) }
   })
 }
@@ -185,7 +185,10 @@ test "a survey agrees with a search for each pair of hosts" (
 ) with scenarios {
   lines = without_bad_lines(drawn)
   with_clocks(lines, () => {
-    expect run_command("-t {slack}s --survey --clocks clocks", input: archive_of(mails, []))
+    expect run_command(
+      "-t {slack}s --survey --clocks clocks",
+      input: archive_of(headers_of(mails, [])),
+    )
       == CommandResult {
         stdout: expected_survey(mails, lines, slack),
         stderr: warnings(mails, lines),

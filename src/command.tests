@@ -6,13 +6,6 @@ import ./main
 pub const outage: [u8] = embed "../examples/outage.mbox"
 pub const outage_timeline: [u8] = embed "../examples/outage.txt"
 
-// `headers` has a blank line between one message's header and the next.
-pub fn archive_of(headers: Str) -> Text {
-  headers.split_text("\n\n")
-    .map(header => "From alerts@example.com Tue Jan  5 04:00:00 2027\n{header}\n\nbody\n\n")
-    .join("")
-}
-
 // Within `scene`, `run_command` runs main on a machine that has these files.
 pub fn with_command(files: [(Str, [u8])] = [], scene: fn()) {
   scenarios.run(main.main, autostart: false, files: files, scene)

@@ -1,6 +1,6 @@
 // Stores generated messages as a mail program would, and expects to read back an alert for each.
 import ./alert { Alert }
-import ./archive
+import ./archive_helpers { read_in_chunks, separator }
 import ./helpers { route_of, stamp_at }
 
 table Line        | text: Str {
@@ -33,29 +33,28 @@ type Overshoot = Int where 5 <= it <= 40
 data Mail { header: List<Line>, body: List<BodyLine>, length: Length }
 
 // `later` is the messages that come after this one, as they're stored.
-fn stored(mail: Mail, later: [Text], newline: Str) -> Text {
+fn Mail.stored(self, later: [Text], newline: Str) -> Text {
   var body = ""
-  for line in mail.body {
+  for line in @body {
     // Mutt and Dovecot give the exact length in place of quoting.
-    if mail.length is not :exact and line is :quoted | :prose | :pasted { body.add(">") }
+    if @length is not :exact and line is :quoted | :prose | :pasted { body.add(">") }
     body.add(line.text + newline)
   }
 
-  length_field = match mail.length {
+  length_field = match @length {
     :unstated => ""
     :exact => "Content-Length: {body.size}\n"
     :too_long(passed, overshoot) =>
       "Content-Length: {body.size + later.first_items(passed).join("").size + overshoot}\n"
   }
 
-  header = "From alerts@example.com Tue Jan  5 03:12:21 2027\n{length_field}"
-    + mail.header.map(line => "{line.text}\n").join("")
+  header = "{separator}{length_field}" + @header.map(line => "{line.text}\n").join("")
   "{header.replace("\n", newline)}{newline}{body}{newline}"
 }
 
-fn archive_of(mails: [Mail], newline: Str) -> Text {
+fn store_all(mails: [Mail], newline: Str) -> Text {
   var messages = List<Text>()
-  for mail in reverse mails { messages.insert(0, stored(mail, messages, newline)) }
+  for mail in reverse mails { messages.insert(0, mail.stored(messages, newline)) }
   messages.join("")
 }
 
@@ -69,6 +68,6 @@ fn alert_of(mail: Mail) -> Alert {
 }
 
 test "each stored message is one alert, whatever is in it" (mails: List<Mail>) {
-  var file: List<u8>? = archive_of(mails, each("\n", "\r\n")).into_bytes()
-  expect archive.read(() => file.take()).alerts == mails.map(mail => alert_of(mail))
+  file = store_all(mails, each("\n", "\r\n"))
+  expect read_in_chunks(file, 1 << 20).alerts == mails.map(mail => alert_of(mail))
 }

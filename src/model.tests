@@ -1,6 +1,7 @@
 // Compares all that the command prints with a slow model that's written from the spec and NOTES.md.
 // The model uses none of the program's code. It finds a window by trying every second.
 import server/scenarios { CommandResult, run_command }
+import ./archive_helpers { archive_of }
 import ./command { with_command }
 
 // Times are seconds after 12:00:00, in a range so small that ties and near misses are common.
@@ -17,20 +18,19 @@ data Reading { host: Text, second: Int, backward_by: Int? }
 fn subject_of(index: Int) -> Text { "alert {index}" }
 fn host_of(index: Int, position: Int) -> Text { "mx{position}.route{index}" }
 
-fn archive_of(mails: [Mail]) -> Text {
-  var archive = ""
+fn headers_of(mails: [Mail]) -> Text {
+  var headers = ""
   for index, mail in mails {
-    archive.add("From a@example.com Tue Jan  5 12:00:00 2027\n")
     for position, stamp in reverse mail.stamps {
       written = if stamp is some(second) { "5 Jan 2027 13:00:{second} +0100" } else { "soon" }
-      archive.add("Received: by {host_of(index, position)}; {written}\n")
+      headers.add("Received: by {host_of(index, position)}; {written}\n")
     }
 
-    if mail.date is some(second) { archive.add("Date: 5 Jan 2027 12:00:{second} +0000\n") }
-    archive.add("Subject: {subject_of(index)}\n\nbody\n\n")
+    if mail.date is some(second) { headers.add("Date: 5 Jan 2027 12:00:{second} +0000\n") }
+    headers.add("Subject: {subject_of(index)}\n\n")
   }
 
-  archive
+  headers
 }
 
 fn readings_of(index: Int, mail: Mail, slack: Int) -> List<Reading> {
@@ -133,7 +133,7 @@ fn expected_output(mails: [Mail], slack: Int) -> Text {
 
 fn expect_agreement(mails: [Mail], slack: Int) {
   with_command(() => {
-    expect run_command("-t {slack}s", input: archive_of(mails))
+    expect run_command("-t {slack}s", input: archive_of(headers_of(mails)))
       == CommandResult { stdout: expected_output(mails, slack) }
   })
 }

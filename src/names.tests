@@ -1,6 +1,7 @@
 // The owner's examples of which host gave each Date and stamp, run through the real main.
 import server/scenarios
-import ./command { archive_of, expect_run, printed }
+import ./archive_helpers { archive_of }
+import ./command { expect_run, printed }
 
 test "a host's correction moves the Date of its own mail" with scenarios {
   archive = archive_of("""

@@ -1,44 +1,15 @@
 // Archives in which it's hard to tell where an alert begins, run through the real main.
 import server/scenarios { CommandResult }
+import ./archive_helpers { prose, sent_at, separator, stored }
 import ./command { expect_run, printed, warning }
 
 test "an alert after a malformed separator gets a warning" with scenarios {
-  archive = """
-    From alerts@example.com Tue Jan  5 04:00:00 2027
-    Received: from db1 by relay; Tue, 5 Jan 2027 03:10:01 +0000
-    Date: Tue, 5 Jan 2027 03:10:00 +0000
-    Subject: One
-    To: oncall@example.com
-
-    body
-
-    From alerts@example.com Tue Jan  5 04:00:00 2027
-    Received: from db1 by relay; Tue, 5 Jan 2027 03:11:01 +0000
-    Date: Tue, 5 Jan 2027 03:11:00 +0000
-    Subject: Two
-    To: oncall@example.com
-
-    body
-
-    From MAILER-DAEMON
-    Return-Path: <>
-    Received: from web1 by relay; Tue, 5 Jan 2027 03:20:01 +0000
-    Date: Tue, 5 Jan 2027 03:20:00 +0000
-    Subject: Hidden
-    To: oncall@example.com
-
-    body
-
-    From alerts@example.com Tue Jan  5 04:00:00 2027
-    Received: from db1 by relay; Tue, 5 Jan 2027 03:30:01 +0000
-    Date: Tue, 5 Jan 2027 03:30:00 +0000
-    Subject: Three
-    To: oncall@example.com
-
-    body
-
-
-    """
+  damaged =
+    stored("Hidden", sent_at("03:20")).replace(separator, "From MAILER-DAEMON\nReturn-Path: <>\n")
+  archive = stored("One", sent_at("03:10"))
+    + stored("Two", sent_at("03:11"))
+    + damaged
+    + stored("Three", sent_at("03:30"))
   stdout = """
     Timeline: 3 alerts (times in UTC, tolerance 30s)
 
@@ -60,31 +31,9 @@ test "an alert after a malformed separator gets a warning" with scenarios {
 
 test "an alert that's joined to a line with no ending gets a warning, in a survey too"
     with scenarios {
-  archive = """
-    From alerts@example.com Tue Jan  5 04:00:00 2027
-    Received: from db1 by relay; Tue, 5 Jan 2027 03:10:01 +0000
-    Date: Tue, 5 Jan 2027 03:10:00 +0000
-    Subject: One
-    To: oncall@example.com
-
-    no line endingFrom alerts@example.com Tue Jan  5 04:00:00 2027
-    Received: from web1 by relay; Tue, 5 Jan 2027 03:20:01 +0000
-    Date: Tue, 5 Jan 2027 03:20:00 +0000
-    Subject: Hidden
-    To: oncall@example.com
-
-    body
-
-    From alerts@example.com Tue Jan  5 04:00:00 2027
-    Received: from db1 by relay; Tue, 5 Jan 2027 03:30:01 +0000
-    Date: Tue, 5 Jan 2027 03:30:00 +0000
-    Subject: Two
-    To: oncall@example.com
-
-    body
-
-
-    """
+  archive = stored("One", sent_at("03:10"), "no line ending").trim_end()
+    + stored("Hidden", sent_at("03:20"))
+    + stored("Two", sent_at("03:30"))
   stdout = """
     Survey: 1 link (tolerance 30s)
     db1 -> relay  2 steps  1s to 1s
@@ -97,39 +46,11 @@ test "an alert that's joined to a line with no ending gets a warning, in a surve
 }
 
 test "a body's From line begins no alert, but a bare or a dated separator does" with scenarios {
-  archive = """
-    From alerts@example.com Tue Jan  5 04:00:00 2027
-    Received: from db1 by relay; Tue, 5 Jan 2027 03:10:01 +0000
-    Date: Tue, 5 Jan 2027 03:10:00 +0000
-    Subject: Checkout is failing
-    To: oncall@example.com
-
-    From 10.0.0.1:8080 we got 1200 errors
-
-    From alerts@example.com Tue Jan  5 04:00:00 2027
-    Received: from db1 by relay; Tue, 5 Jan 2027 03:16:01 +0000
-    Date: Tue, 5 Jan 2027 03:16:00 +0000
-    Subject: Disk was full
-    To: oncall@example.com
-
-    From 03:10 to 03:15 on 5 Jan 2027 the disk was full
-    Host: db1
-
-    From -
-    Received: from db1 by relay; Tue, 5 Jan 2027 03:20:01 +0000
-    Date: Tue, 5 Jan 2027 03:20:00 +0000
-    Subject: After a bare separator
-    To: oncall@example.com
-
-    body
-
-    From alerts@example.com Tue Jan  5 04:00:00 2027
-    To: oncall@example.com
-
-    body
-
-
-    """
+  times = "From 03:10 to 03:15 on 5 Jan 2027 the disk was full\nHost: db1\n"
+  archive = stored("Checkout is failing", sent_at("03:10"), prose)
+    + stored("Disk was full", sent_at("03:16"), times)
+    + stored("After a bare separator", sent_at("03:20")).replace(separator, "From -\n")
+    + "{separator}To: oncall@example.com\n\nbody\n\n"
   stdout = """
     Timeline: 4 alerts (times in UTC, tolerance 30s)
 

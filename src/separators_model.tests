@@ -54,7 +54,7 @@ fn begins_alert(mail: Mail) -> Bool {
   mail.start.is_separator and (has_alert_field or mail.start.ends_in_date)
 }
 
-fn alerts_in(mails: [Mail]) -> List<Found> {
+fn find_alerts(mails: [Mail]) -> List<Found> {
   var found = List<Found>()
   for mail in mails {
     if found.is_empty() or begins_alert(mail) {
@@ -88,7 +88,7 @@ fn warnings(alerts: [Found]) -> Text {
   text
 }
 
-fn archive_of(mails: [Mail], newline: Str) -> Text {
+fn text_of(mails: [Mail], newline: Str) -> Text {
   mails.flat_map(mail => mail.lines()).map(line => line + newline).join("")
 }
 
@@ -98,12 +98,12 @@ test "the report has just the alerts that begin, and names each that may hide an
   later: List<Mail>,
 ) with scenarios {
   mails = [Mail { start: first_start, header: first_header, body: [] }] + later
-  alerts = alerts_in(mails)
+  alerts = find_alerts(mails)
   tidy = alerts.map(alert => Mail { start: :good, header: alert.header, body: [] })
   options = each("-t 30s", "-t 30s --survey")
   with_command(() => {
-    stdout = run_command(options, input: archive_of(tidy, "\n")).stdout
-    expect run_command(options, input: archive_of(mails, each("\n", "\r\n")))
+    stdout = run_command(options, input: text_of(tidy, "\n")).stdout
+    expect run_command(options, input: text_of(mails, each("\n", "\r\n")))
       == CommandResult { stdout, stderr: warnings(alerts) }
   })
 }

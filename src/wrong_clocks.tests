@@ -1,6 +1,7 @@
 // The owner's examples of senders, corrections and surveys, run through the real main.
 import server/scenarios { CommandResult }
-import ./command { archive_of, expect_run, printed, refusal, warning }
+import ./archive_helpers { archive_of }
+import ./command { expect_run, printed, refusal, warning }
 
 test "a dated row ends with the sender, if it has a name" with scenarios {
   archive = archive_of("""

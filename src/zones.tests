@@ -1,6 +1,7 @@
 // Examples of --zone, run through the real main.
 import server/scenarios { run_command }
-import ./command { archive_of, expect_run, outage, outage_timeline, printed, refusal, with_command }
+import ./archive_helpers { archive_of }
+import ./command { expect_run, outage, outage_timeline, printed, refusal, with_command }
 
 const new_york_timeline: [u8] = embed "../examples/new_york.txt"
 const survey: [u8] = embed "../examples/survey.txt"

@@ -1,6 +1,7 @@
 // Compares --zone with a slow model that uses none of the program's code and no zone database. It
 // rewrites each time in the UTC report, which model.tests and clocks_model.tests check.
 import server/scenarios { CommandResult, run_command }
+import ./archive_helpers { archive_of }
 import ./command { with_command }
 
 // A minute, as a mail date gives it in UTC, as the UTC report does, and as the zone's report does.
@@ -63,18 +64,17 @@ fn Change.mail_time(self, second: Second?) -> Text {
   "{minute.mail}:{known.floor_mod(60).zero_pad(2)} +0000"
 }
 
-fn Change.archive_of(self, mails: [Mail]) -> Text {
-  var archive = ""
+fn Change.headers_of(self, mails: [Mail]) -> Text {
+  var headers = ""
   for mail in mails {
-    archive.add("From a@example.com Tue Jan  5 12:00:00 2027\n")
     for position, stamp in reverse mail.stamps {
-      archive.add("Received: from db1 by mx{position}; {@mail_time(stamp)}\n")
+      headers.add("Received: from db1 by mx{position}; {@mail_time(stamp)}\n")
     }
 
-    archive.add("Date: {@mail_time(mail.date)}\n\nbody\n\n")
+    headers.add("Date: {@mail_time(mail.date)}\n\n")
   }
 
-  archive
+  headers
 }
 
 fn Change.rewritten(self, utc_report: Str) -> Text {
@@ -95,7 +95,7 @@ test "a zone changes each time by its own offset, and changes nothing else" (
   skew: Length,
 ) with scenarios {
   change = changes[each(0..changes.size)]
-  input = change.archive_of(mails)
+  input = archive_of(change.headers_of(mails))
   clocks = "db1 fast {skew}s\nmx1 slow {skew}s\n"
   with_command(files: [("clocks", clocks)], () => {
     utc = run_command("-t {slack}s --clocks clocks", input: input)

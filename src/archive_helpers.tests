@@ -1,0 +1,57 @@
+// Writes archives for tests, and reads them back.
+import ./alert { Alert }
+import ./archive
+
+pub const separator = "From alerts@example.com Tue Jan  5 03:12:21 2027\n"
+
+// A line of a body that the mbox library takes for a separator.
+pub const prose = "From 10.0.0.1:8080 we got 1200 errors\n"
+
+// An alert whose separator is malformed.
+pub const hidden_alert = "From MAILER-DAEMON\nReceived: by mx; soon\n\n"
+
+pub const folder_subject = "DON'T DELETE THIS MESSAGE -- FOLDER INTERNAL DATA"
+pub const folder_counters = "X-IMAP: 1799118000 0000000003\n"
+
+pub fn length_field(size: Int) -> Text { "Content-Length: {size}\n" }
+
+// Returns a message as it's stored, with its separator. Each line of the arguments ends in LF.
+pub fn stored(subject: Str, fields: Str = "", body: Str = "body\n") -> Text {
+  "{separator}{fields}Subject: {subject}\n\n{body}\n"
+}
+
+// The fields of an alert that db1 sent at a minute such as "03:10", and its relay got a second
+// later.
+pub fn sent_at(minute: Str) -> Text {
+  "Received: from db1 by relay; Tue, 5 Jan 2027 {minute}:01 +0000\n"
+    + "Date: Tue, 5 Jan 2027 {minute}:00 +0000\n"
+}
+
+// `headers` has a blank line between one message's header and the next.
+pub fn archive_of(headers: Str) -> Text {
+  headers.split_text("\n\n")
+    .filter(header => not header.is_empty())
+    .map(header => "{separator}{header}\n\nbody\n\n")
+    .join("")
+}
+
+pub fn read_in_chunks(file: [u8], chunk_size: Int) -> archive.Contents {
+  var start = 0
+  archive.read(() => {
+    if start == file.size { return none }
+    chunk = copy file[start..min(start + chunk_size, file.size)]
+    start += chunk.size
+    chunk
+  })
+}
+
+pub fn alerts_in(file: [u8]) -> List<Alert> { read_in_chunks(file, 64).alerts }
+
+// Returns the alerts' subjects, which mustn't depend on how the archive arrives.
+pub fn subjects(file: Str) -> List<Text> {
+  contents = read_in_chunks(file, 1 << 20)
+  expect read_in_chunks(file, 1) == contents
+  contents.alerts.map(alert => alert.subject)
+}
+
+pub fn hiding_places(file: Str) -> List<Size> { read_in_chunks(file, 1 << 20).hiding_places }
