@@ -13,6 +13,9 @@ pub const hidden_alert = "From MAILER-DAEMON\nReceived: by mx; soon\n\n"
 pub const folder_subject = "DON'T DELETE THIS MESSAGE -- FOLDER INTERNAL DATA"
 pub const folder_counters = "X-IMAP: 1799118000 0000000003\n"
 
+pub const folder_data =
+  "{separator}Subject: {folder_subject}\n{folder_counters}\nThis isn't mail.\n\n"
+
 pub fn length_field(size: Int) -> Text { "Content-Length: {size}\n" }
 
 // Returns a message as it's stored, with its separator. Each line of the arguments ends in LF.

@@ -1,6 +1,6 @@
 // Compares --clocks and --survey with a slow model that uses none of the program's code. It
-// rewrites the archive as right clocks would have written it, and model.tests checks the timeline
-// of that.
+// rewrites the archive as right clocks would have written it, and timeline_model.tests checks the
+// timeline of that.
 import server/scenarios { CommandResult, run_command }
 import ./archive_helpers { archive_of }
 import ./command { warning, with_command }

@@ -1,3 +1,4 @@
+import ./archive_helpers { alerts_in, separator, stored, subjects }
 import ./helpers { stamp_at }
 
 const epoch = "Thu, 1 Jan 1970 00:00:00 +0000"
@@ -217,3 +218,21 @@ test "a sender may have no name" {
 }
 
 test "an escaped parenthesis stays in a name" { expect sender_of(`from (a\(b by mx`) == `a\(b` }
+
+test "a quoted separator above a header doesn't hide the header" {
+  expect subjects(stored("a", ">{separator}")) == ["a"]
+}
+
+// A relay that's given a message with its separator quotes that line, and adds its own field above.
+test "a quoted separator in a header costs the alert no hop and no Date" {
+  hop = "Received: by mx; 1 Jan 1970 00:01:00 +0000\n"
+  fields = each("{hop}>{separator}", ">>{separator}{hop}") + "Date: 1 Jan 1970 00:00:50 +0000\n"
+  expect alerts_in(stored("a", fields)) == [
+    Alert {
+      subject: "a",
+      sender: "mx",
+      date: stamp_at(50),
+      route: [Hop { host: "mx", stamp: stamp_at(60) }],
+    },
+  ]
+}

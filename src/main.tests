@@ -1,7 +1,7 @@
 // The command line, the files that it names, and the exit codes.
 import server/scenarios { run_command, start_command }
-import ./archive_helpers { folder_counters, folder_subject, hidden_alert, separator }
-import ./command { outage, outage_timeline, printed, refusal, warning, with_command }
+import ./archive_helpers { separator }
+import ./command { outage, outage_timeline, printed, refusal, with_command }
 
 test "an archive is read from a file or from standard input" with scenarios {
   with_command(files: [("outage.mbox", outage)], () => {
@@ -16,22 +16,6 @@ test "an empty archive has an empty timeline" with scenarios {
   with_command(() => {
     expect run_command("-t 0s", input: "")
       == printed("Timeline: 0 alerts (times in UTC, tolerance 0s)\n")
-  })
-}
-
-test "a folder's own data isn't an alert, but only the first message can be that" with scenarios {
-  with_command(() => {
-    folder_data = "{separator}Subject: {folder_subject}\n{folder_counters}\nThis isn't mail.\n\n"
-    expect run_command("-t 30s", input: folder_data + outage.utf8_lossy())
-      == printed(outage_timeline)
-    expect run_command("-t 30s", input: folder_data.repeat(2)).stdout
-      .starts_with("Timeline: 1 alert ")
-
-    expect run_command(
-      "-t 30s",
-      input: "{folder_data}{hidden_alert}{separator}\n{hidden_alert}",
-    ).stderr
-      == warning("the folder's own data may hide an alert") + warning("alert #1 may hide another")
   })
 }
 

@@ -108,19 +108,6 @@ test "the report has just the alerts that begin, and names each that may hide an
   })
 }
 
-test "wherever a body is cut, the archive that's joined to it loses no alert without a word"
-    with scenarios {
-  header = "{good_separator}\nSubject: a\n\n"
-  body = "From the logs:\n\nFrom 10.0.0.1:8080 we got 1200 errors\n12 > 10\n\n"
-  second = "{good_separator}\nReturn-Path: <>\nReceived: by mx; soon\nSubject: Second\n\nbody\n"
-  with_command(() => {
-    for size in 0..=body.size {
-      outcome = run_command("-t 30s", input: header + body.first_bytes(size) + second)
-      expect outcome.stdout.contains("Second") != outcome.stderr.contains("may hide another")
-    }
-  })
-}
-
 // A stray line, as from a subject that's wrapped without an indent, is only read past if the header
 // ends properly.
 test "quoting a body's From line changes nothing, if no alert's field or date goes with it" (

@@ -1,5 +1,5 @@
 // Compares --zone with a slow model that uses none of the program's code and no zone database. It
-// rewrites each time in the UTC report, which model.tests and clocks_model.tests check.
+// rewrites each time in the UTC report, which timeline_model.tests and clocks_model.tests check.
 import server/scenarios { CommandResult, run_command }
 import ./archive_helpers { archive_of }
 import ./command { with_command }
