@@ -1,6 +1,7 @@
 // Writes archives for tests, and reads them back.
 import ./alert { Alert }
 import ./archive
+import ./mail
 
 pub const separator = "From alerts@example.com Tue Jan  5 03:12:21 2027\n"
 
@@ -58,3 +59,25 @@ pub fn subjects(file: Str) -> List<Text> {
 }
 
 pub fn hiding_places(file: Str) -> List<Size> { read_in_chunks(file, 1 << 20).hiding_places }
+
+pub fn alert_of(message: [u8]) -> Alert { mail.read_alert(mail.read_headers(message)) }
+
+// web1 is 2 minutes fast, db1 is 10 minutes slow, and the filter is an hour fast.
+pub const three_wrong_clocks = archive_of("""
+  Received: from relay by inbox; Tue, 5 Jan 2027 03:12:02 +0000
+  Received: from web1 by relay; Tue, 5 Jan 2027 03:12:01 +0000
+  Date: Tue, 5 Jan 2027 03:14:00 +0000
+  Subject: Checkout is returning 500s
+
+  Received: from filter by inbox; Tue, 5 Jan 2027 03:13:04 +0000
+  Received: from relay by filter; Tue, 5 Jan 2027 04:13:03 +0000
+  Received: from db1 by relay; Tue, 5 Jan 2027 03:13:02 +0000
+  Received: by db1 (Postfix, from userid 0); Tue, 5 Jan 2027 03:03:00 +0000
+  Date: Tue, 5 Jan 2027 03:03:00 +0000
+  Subject: Disk full
+
+  Received: from Relay by inbox; Tue, 5 Jan 2027 03:11:35 +0000
+  Received: from WEB1 by Relay; Tue, 5 Jan 2027 03:11:05 +0000
+  Date: Mon, 4 Jan 2027 19:13:00 -0800
+  Subject: Checkout is slow
+  """)

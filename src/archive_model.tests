@@ -58,7 +58,7 @@ fn store_all(mails: [Mail], newline: Str) -> Text {
   messages.join("")
 }
 
-fn alert_of(mail: Mail) -> Alert {
+fn expected_alert(mail: Mail) -> Alert {
   Alert {
     subject: if mail.header.has(:subject) { "Disk full" } else { "" },
     sender: if mail.header.has(:received) { "relay" } else { "" },
@@ -69,5 +69,5 @@ fn alert_of(mail: Mail) -> Alert {
 
 test "each stored message is one alert, whatever is in it" (mails: List<Mail>) {
   file = store_all(mails, each("\n", "\r\n"))
-  expect read_in_chunks(file, 1 << 20).alerts == mails.map(mail => alert_of(mail))
+  expect read_in_chunks(file, 1 << 20).alerts == mails.map(mail => expected_alert(mail))
 }

@@ -1,3 +1,6 @@
+import server/scenarios
+import ./archive_helpers { archive_of }
+import ./command { expect_run, refusal }
 import ./helpers { stamp_at }
 
 const early = "1970-01-01 00:01:00"
@@ -102,4 +105,33 @@ test "a damaged file is read or refused" (position: u16, new_byte: u8?) {
   _ = parse(bytes) catch bad {
     expect 1 <= bad.line <= bytes.count(byte => byte == '\n') + 1
   }
+}
+
+const one_alert = archive_of("""
+  Received: from db1 by relay; Tue, 5 Jan 2027 03:00:01 +0000
+  Date: Tue, 5 Jan 2027 03:00:00 +0000
+  Subject: One
+  """)
+
+test "an overlap is named ahead of a later line that's malformed" with scenarios {
+  clocks = """
+    # overlapping by a second
+    db1 fast 2m until 2027-01-05 03:40:01
+    relay slow 1m
+    DB1 slow 1m from 2027-01-05 03:40:00
+    web1 late 1m
+
+    """
+  message = "line 4 of the clocks file: its period overlaps an earlier one for that host"
+  expect_run("--clocks clocks", one_alert, refusal(message), clocks)
+}
+
+test "a length needs a unit" with scenarios {
+  message = "line 2 of the clocks file: "
+    + "the length has to be one word, such as 30s or 1h30m, from 0s to 10,000 years"
+  expect_run("--clocks clocks", one_alert, refusal(message), "db1 fast 2m\nrelay slow 90\n")
+}
+
+test "a clocks file that can't be read prints no report" with scenarios {
+  expect_run("--clocks missing", one_alert, refusal("\"missing\": no such file or folder"))
 }

@@ -1,5 +1,8 @@
 import ./hops { Hop, Stamp }
 
+pub const epoch = "Thu, 1 Jan 1970 00:00:00 +0000"
+pub const one_minute_in = "Thu, 1 Jan 1970 00:01:00 +0000"
+
 // Tests give times as seconds after the start of 1970.
 pub fn stamp_at(second: Int) -> Stamp { Moment.from_seconds(second) }
 

@@ -1,8 +1,5 @@
-import ./archive_helpers { alerts_in, separator, stored, subjects }
-import ./helpers { stamp_at }
-
-const epoch = "Thu, 1 Jan 1970 00:00:00 +0000"
-const one_minute_in = "Thu, 1 Jan 1970 00:01:00 +0000"
+import ./archive_helpers { alert_of, alerts_in, separator, stored, subjects }
+import ./helpers { epoch, one_minute_in, stamp_at }
 
 const message = """
   Received: from relay (relay [192.0.2.1])
@@ -16,8 +13,6 @@ const message = """
 
   Received: by body; 1 Jan 1970 00:00:02 +0000
   """
-
-fn alert_of(bytes: [u8]) -> Alert { read_alert(read_headers(bytes)) }
 
 test "hops are read from the bottom up, with their zones applied" {
   expect alert_of(message.replace("\n", each("\n", "\r\n"))) == Alert {
@@ -151,73 +146,6 @@ test "a header that's cut in the middle of a line gives no part of that line's f
 test "a From line that isn't quoted doesn't join the next message's fields to a header" {
   expect alert_of("Subject: a\nFrom root\nDate: {epoch}\n") == alert_of("Subject: a\n")
 }
-
-// Only the bottom field counts, whether or not it has a stamp.
-fn sender_of(clauses: Str) -> Text {
-  stamp = each("", "; soon", "; {epoch}", "; {epoch} (with local)")
-  alert_of("Received: from other by inbox with local; {epoch}\nReceived: {clauses}{stamp}\n").sender
-}
-
-test "the sender is the name after from" {
-  clauses = each(
-    "from Web1 by mx",
-    "FROM Web1",
-    "(a comment) from (another)Web1(localhost [192.0.2.1])\n\tby mx",
-    "from Web1 by mx (with local)",
-    "from Web1 by local with smtp",
-    "from Web1 by localhost with localhost",
-    "from Web1 by mx with localsmtp",
-    "from Web1 by mx with non-local",
-    "from Web1 by local-mx with smtp (with local-esmtp)",
-    "from Web1; by mx; id 4F2",
-    "from Web1 ([127.0.0.1]) (uid 0)",
-    "from Web1 (uid 0 by mx",
-    "from Web1 ([127.0.0.1) by mx",
-    "from Web1 ([127.0.0.1] [unknown]) by mx",
-    "from Web1 ([127.0.0.1 (web1 [192.0.2.1])) by mx",
-  )
-  expect sender_of(clauses) == "Web1"
-}
-
-test "a sender's name may look like something else" {
-  name = each("by", "from", "with", "local", "localhost.example.com", "[192.0.2.1]")
-  expect sender_of("from {name} by mx") == name
-}
-
-test "an alert that began on its first relay has that relay as its sender" {
-  clauses = each(
-    "by Mx",
-    "by Mx (Postfix, from userid 0)",
-    "(from root@localhost) by Mx",
-    "by Mx from web1",
-    "fromage web1 by Mx",
-    "from LocalHost (web1 [192.0.2.1]) by Mx",
-    "from root by Mx with local (Exim 4.96)",
-    "from root by Mx WITH (a comment)\n LOCAL id 4F2",
-    "from (unknown) by Mx with local",
-    "from root by Mx with local-esmtp",
-    "from root by Mx with Local-BSMTP (Exim 4.96)",
-    "from root by Mx with local-spam-scanned id 4F2",
-    "(a comment) from (another)Web1(localhost [127.0.0.1])\n\tby Mx",
-    "from [127.0.0.1] by Mx",
-    "from root (uid 0)by Mx",
-    "from mail (a comment) pickup service by Mx",
-  )
-  expect sender_of(clauses) == "Mx"
-}
-
-test "a sender may have no name" {
-  clauses = each(
-    "from (unknown [192.0.2.9]) by mx",
-    "from BY mx with smtp",
-    "from",
-    "from localhost",
-    "(qmail 7 invoked by uid 0)",
-  )
-  expect sender_of(clauses) == ""
-}
-
-test "an escaped parenthesis stays in a name" { expect sender_of(`from (a\(b by mx`) == `a\(b` }
 
 test "a quoted separator above a header doesn't hide the header" {
   expect subjects(stored("a", ">{separator}")) == ["a"]

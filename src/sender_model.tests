@@ -1,9 +1,9 @@
 // Builds an alert's first Received field from parts whose meaning is known, and expects a
 // correction to move just the readings that its host gave. The model reads no text.
+import ./archive_helpers { alert_of }
 import ./clocks_file
 import ./correct
 import ./helpers { stamp_at }
-import ./mail
 
 type Address = absent | loopback | remote
 
@@ -95,7 +95,7 @@ test "a correction moves a Date exactly when its host is the sender and its peri
   time = "1 Jan 1970 00:01:00 +0000"
   later_hop = "Received: from [127.0.0.1] (uid 0) by inbox; {time}\n"
   header = "{later_hop}Received: {field.written()}; {time}\nDate: {time}\n"
-  as_read = mail.read_alert(mail.read_headers(header))
+  as_read = alert_of(header)
   expect as_read.sender == field.sender() and as_read.route[0].host == field.relay.name
 
   for host in ["db1", "relay", "inbox", "web1", "root", "mail", "[127.0.0.1]", "with", "id"] {
