@@ -2,9 +2,10 @@
 import server/scenarios { CommandResult, run_command }
 import ./main
 
-// README.md's example, and its timeline at a tolerance of 30s.
+// README.md's example, and its timelines at a tolerance of 30s.
 pub const outage: [u8] = embed "../examples/outage.mbox"
 pub const outage_timeline: [u8] = embed "../examples/outage.txt"
+pub const new_york_timeline: [u8] = embed "../examples/new_york.txt"
 
 // Within `scene`, `run_command` runs main on a machine that has these files.
 pub fn with_command(files: [(Str, [u8])] = [], scene: fn()) {

@@ -1,5 +1,7 @@
 // Which separators a Content-Length makes part of a body.
-import ./archive_helpers { length_field, separator, stored, subjects }
+import server/scenarios
+import ./archive_helpers { length_field, sent_at, separator, stored, subjects }
+import ./command { expect_run, printed }
 
 // Mutt and Dovecot store a body this way.
 test "an unquoted From line in a body of the stated length doesn't begin an alert" {
@@ -46,4 +48,39 @@ test "no Content-Length hides an alert or adds one" {
 test "a false Content-Length doesn't hide an alert that has no Date, Received field or Subject" {
   bare = "{separator}From: cron@example.com\n\nDisk full\n\n"
   expect subjects(stored("a", length_field(9999)) + bare + stored("b")) == ["a", "", "b"]
+}
+
+test "a true length covers a dated separator, and a false one doesn't" with scenarios {
+  log = "The log begins:\n\n{separator}Host: db1\n"
+  archive = stored("True length", sent_at("03:10") + length_field(log.size), log)
+    + stored("False length", sent_at("03:20") + length_field(9999))
+    + "{separator}To: oncall@example.com\n\nbody\n\n"
+    + stored("Last", sent_at("03:30"))
+  stdout = """
+    Timeline: 4 alerts (times in UTC, tolerance 30s)
+
+    (unknown)           to (unknown)            #3  (no subject)
+        dated      (no readable Date)
+
+    2027-01-05 03:09:30 to 2027-01-05 03:10:30  #1  True length
+        dated      2027-01-05 03:10:00  db1
+        trusted    2027-01-05 03:10:01  relay
+
+    2027-01-05 03:19:30 to 2027-01-05 03:20:30  #2  False length
+        dated      2027-01-05 03:20:00  db1
+        trusted    2027-01-05 03:20:01  relay
+
+    2027-01-05 03:29:30 to 2027-01-05 03:30:30  #4  Last
+        dated      2027-01-05 03:30:00  db1
+        trusted    2027-01-05 03:30:01  relay
+
+    """
+  expect_run("", archive, printed(stdout))
+}
+
+test "a length may begin inside another, and end after it" {
+  bare = "{separator}\ntext\n\n"
+  last = stored("b", length_field(5 + 2 * bare.size)) + bare
+  first = stored("a", length_field(5 + bare.size + last.size))
+  expect subjects(bare + first + bare + last + bare + bare) == ["", "a", "b", ""]
 }

@@ -84,3 +84,18 @@ test "the folder's own data has a warning with no position" with scenarios {
       == warning("the folder's own data may hide an alert") + warning("alert #1 may hide another")
   })
 }
+
+test "an alert that's hidden in the folder's own data leaves the positions as they are"
+    with scenarios {
+  archive = folder_data + hidden_alert + stored("First", sent_at("03:10"))
+  stdout = """
+    Timeline: 1 alert (times in UTC, tolerance 30s)
+
+    2027-01-05 03:09:30 to 2027-01-05 03:10:30  #1  First
+        dated      2027-01-05 03:10:00  db1
+        trusted    2027-01-05 03:10:01  relay
+
+    """
+  stderr = warning("the folder's own data may hide an alert")
+  expect_run("", archive, CommandResult { stdout, stderr })
+}

@@ -1,4 +1,6 @@
-import ./archive_helpers { alert_of, alerts_in, separator, stored, subjects }
+import server/scenarios
+import ./archive_helpers { alert_of, alerts_in, prose, sent_at, separator, stored, subjects }
+import ./command { expect_run, printed }
 import ./helpers { epoch, one_minute_in, stamp_at }
 
 const message = """
@@ -163,4 +165,29 @@ test "a quoted separator in a header costs the alert no hop and no Date" {
       route: [Hop { host: "mx", stamp: stamp_at(60) }],
     },
   ]
+}
+
+test "a header is read past a stray line or a quoted separator, but not past a cut" with scenarios {
+  stray = "Subject: Stray line\nTo: oncall@example.com,\ndba@example.com\n{sent_at("03:10")}"
+  cut = sent_at("03:30").replace("03:30:00 +0000\n", "09:00:00 +05")
+  archive = "{separator}{stray}\n{prose}\n"
+    + stored("Quoted separator", sent_at("03:20").replace("Date:", ">{separator}Date:"))
+    + "{separator}Subject: Cut short\n{cut}"
+  stdout = """
+    Timeline: 3 alerts (times in UTC, tolerance 30s)
+
+    (unknown)           to 2027-01-05 03:30:31  #3  Cut short
+        dated      (no readable Date)  db1
+        trusted    2027-01-05 03:30:01  relay
+
+    2027-01-05 03:09:30 to 2027-01-05 03:10:30  #1  Stray line
+        dated      2027-01-05 03:10:00  db1
+        trusted    2027-01-05 03:10:01  relay
+
+    2027-01-05 03:19:30 to 2027-01-05 03:20:30  #2  Quoted separator
+        dated      2027-01-05 03:20:00  db1
+        trusted    2027-01-05 03:20:01  relay
+
+    """
+  expect_run("", archive, printed(stdout))
 }

@@ -1,7 +1,7 @@
 // The command line, the files that it names, and the exit codes.
 import server/scenarios { run_command, start_command }
-import ./archive_helpers { separator }
-import ./command { outage, outage_timeline, printed, refusal, with_command }
+import ./archive_helpers { sent_at, separator, stored }
+import ./command { new_york_timeline, outage, outage_timeline, printed, refusal, with_command }
 
 test "an archive is read from a file or from standard input" with scenarios {
   with_command(files: [("outage.mbox", outage)], () => {
@@ -22,7 +22,8 @@ test "an empty archive has an empty timeline" with scenarios {
 test "an archive that can't be read prints no timeline" with scenarios {
   with_command(() => {
     expect run_command("-t 30s missing") == refusal("\"missing\": no such file or folder")
-    expect run_command("-t 30s", input: "Subject: hello\n") == refusal(
+    lone_message = "{each("", sent_at("03:10"))}Subject: hello\n"
+    expect run_command("-t 30s", input: lone_message) == refusal(
       "the file isn't an mbox, because it doesn't begin with a From line that ends in LF or CR LF"
     )
   })
@@ -101,5 +102,31 @@ test "every file on a command line is used, or else the line is refused" (argume
 test "an archive that's named --clocks isn't a second clocks file" with scenarios {
   with_command(files: [("a.txt", ""), ("--clocks", "")], () => {
     expect run_command("-t 30s --clocks a.txt -- --clocks").exit_code == 0
+  })
+}
+
+test "a tolerance may have a fraction of a second" with scenarios {
+  fields = "Received: from relay by inbox; Tue, 5 Jan 2027 03:09:57 +0000\n"
+    + "Received: from db1\n\tby relay;\n\tTue, 5 Jan 2027 03:09:59 +0000\n"
+    + "Date: Tue, 5 Jan 2027 03:10:00 +0000\n"
+  archive = stored("=?utf-8?q?Caf=C3=A9?=\n is down", fields).replace("\n", "\r\n")
+  stdout = """
+    Timeline: 1 alert (times in UTC, tolerance 1.5s)
+
+    2027-01-05 03:09:58.5 to 2027-01-05 03:10:00.5  #1  Café is down
+        dated      2027-01-05 03:10:00  db1
+        trusted    2027-01-05 03:09:59  relay
+        discarded  2027-01-05 03:09:57  inbox  (2s before the previous hop)
+
+    """
+  with_command(() => {
+    expect run_command("--tolerance 1.5s", input: archive) == printed(stdout)
+  })
+}
+
+test "a repeated --tolerance or --zone takes its last value" with scenarios {
+  options = "-t 5m --zone UTC -t 30s --zone America/New_York"
+  with_command(() => {
+    expect run_command(options, input: outage) == printed(new_york_timeline)
   })
 }

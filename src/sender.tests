@@ -262,3 +262,66 @@ test "only loopback addresses before the bottom field's by make mail a host's ow
     """
   expect_run("--clocks clocks", archive, printed(stdout), "db1 fast 2m\n")
 }
+
+test "odd names, comments and semicolons don't change who the sender is" with scenarios {
+  archive = archive_of("""
+    Received: from by by mx; Tue, 5 Jan 2027 03:01:01 +0000
+    Date: Tue, 5 Jan 2027 03:01:00 +0000
+    Subject: Called by
+
+    Received: from [127.0.0.1] with SMTP; Tue, 5 Jan 2027 03:02:01 +0000
+    Date: Tue, 5 Jan 2027 03:02:00 +0000
+    Subject: No by
+
+    Received: from root (a (uid 0)) by mx; Tue, 5 Jan 2027 03:03:01 +0000
+    Date: Tue, 5 Jan 2027 03:03:00 +0000
+    Subject: Nested uid
+
+    Received: from web1 ([127.0.0.1] [unknown]) by mx; Tue, 5 Jan 2027 03:04:01 +0000
+    Date: Tue, 5 Jan 2027 03:04:00 +0000
+    Subject: Unknown address
+
+    Received: from web1; by mx; id 4F2; Tue, 5 Jan 2027 03:05:01 +0000
+    Date: Tue, 5 Jan 2027 03:05:00 +0000
+    Subject: Three semicolons
+
+    Received: from web1 (signed by a; b) by mx (never closed; Tue, 5 Jan 2027 03:06:01 +0000
+    Date: Tue, 5 Jan 2027 03:06:00 +0000
+    Subject: Comments
+    """)
+  stdout = """
+    Timeline: 6 alerts (times in UTC, tolerance 30s)
+
+    2027-01-05 03:00:30 to 2027-01-05 03:01:30  #1  Called by
+        dated      2027-01-05 03:01:00  by
+        trusted    2027-01-05 03:01:01  mx
+
+    2027-01-05 03:01:30 to 2027-01-05 03:02:30  #2  No by
+        dated      2027-01-05 03:02:00  [127.0.0.1]
+        trusted    2027-01-05 03:02:01  (unnamed relay)
+
+    2027-01-05 03:02:30 to 2027-01-05 03:03:30  #3  Nested uid
+        dated      2027-01-05 03:03:00  mx
+        trusted    2027-01-05 03:03:01  mx
+
+    2027-01-05 03:03:30 to 2027-01-05 03:04:30  #4  Unknown address
+        dated      2027-01-05 03:04:00  web1
+        trusted    2027-01-05 03:04:01  mx
+
+    2027-01-05 03:04:30 to 2027-01-05 03:05:30  #5  Three semicolons
+        dated      2027-01-05 03:05:00  web1
+        trusted    2027-01-05 03:05:01  mx
+
+    2027-01-05 03:05:30 to 2027-01-05 03:06:30  #6  Comments
+        dated      2027-01-05 03:06:00  web1
+        trusted    2027-01-05 03:06:01  mx
+
+    """
+  expect_run("", archive, printed(stdout))
+}
+
+test "a by that ends in a semicolon ends the sender's clause, but names no relay" {
+  expect alert_of("Received: from web1 by; mx [127.0.0.1]; {epoch}\n").sender == "web1"
+  alert = alert_of("Received: from [127.0.0.1] by; mx; {epoch}\n")
+  expect alert.sender == "" and alert.route[0].host == ""
+}

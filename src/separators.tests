@@ -1,11 +1,11 @@
 // Which lines begin an alert. content_length.tests has those that a Content-Length covers.
 import server/scenarios { run_command }
+import ./alert { Alert }
 import ./archive_helpers {
   alerts_in, folder_counters, folder_data, folder_subject, hidden_alert, hiding_places, prose,
   sent_at, separator, stored, subjects,
 }
 import ./command { expect_run, outage, outage_timeline, printed, with_command }
-import ./alert { Alert }
 
 test "a body's From line begins no alert, but a bare or a dated separator does" with scenarios {
   times = "From 03:10 to 03:15 on 5 Jan 2027 the disk was full\nHost: db1\n"
@@ -109,4 +109,18 @@ test "an alert that was delivered locally isn't taken for the folder's own data"
 
 test "a From line in the folder's own data begins no alert" {
   expect subjects(stored(folder_subject, folder_counters, prose) + stored("a")) == ["a"]
+}
+
+test "a date with a zone's name, or without seconds, isn't a mailbox's date" {
+  line = "From alerts@example.com Tue Jan  5 {each("03:10:02 EST", "03:10")} 2027\n"
+  file = stored("One")
+    + "{line}To: oncall@example.com\n\nbody\n\n"
+    + stored("Two").replace(separator, line)
+  expect subjects(file) == ["One", "Two"] and hiding_places(file) == []
+}
+
+test "what a separator begins is decided before its header is read past a stray line" {
+  header = "To: a\nstray\nSubject: b\n\n"
+  expect subjects(stored("a") + "From -\n{header}{prose}") == ["a"]
+  expect subjects(stored("a") + "{separator}{header}{prose}") == ["a", "b"]
 }

@@ -1,9 +1,10 @@
 // Examples of --zone, run through the real main.
 import server/scenarios { run_command }
 import ./archive_helpers { archive_of }
-import ./command { expect_run, outage, outage_timeline, printed, refusal, with_command }
+import ./command {
+  expect_run, new_york_timeline, outage, outage_timeline, printed, refusal, with_command,
+}
 
-const new_york_timeline: [u8] = embed "../examples/new_york.txt"
 const survey: [u8] = embed "../examples/survey.txt"
 
 test "windows, rows and conflicts are in the zone, and lengths stay as they are" with scenarios {
