@@ -3,11 +3,11 @@ import system
 import extra/mbox
 import extra/mime
 import ./alert { Alert }
+import ./hiding { HidingPlace }
 import ./mail
 
-// `hiding_places` has the position, from 1, of each alert whose body may hide another, in order.
-// There, 0 stands for the folder's own data.
-pub data Contents { alerts: List<Alert>, hiding_places: List<Size> }
+// Both lists are in archive order, and no place is listed twice.
+pub data Contents { alerts: List<Alert>, hiding_places: List<HidingPlace> }
 
 // `next_chunk` returns the archive a piece at a time, and then none. Only one body is in memory at
 // a time, and an alert keeps nothing of its body.
@@ -36,7 +36,9 @@ pub fn read<E>(next_chunk: fn() -> List<u8>? fails E) -> Contents {
 
     if is_doubtful {
       lengths.doubtful.push(index)
-      if mail.has_received_before_blank(message.bytes) { candidates.hiding_if_rejected.add(index) }
+      if hiding.may_hide_alert(message.bytes, follows_from_line: true) {
+        candidates.hiding_if_rejected.add(index)
+      }
     }
 
     if unread_body_bytes(message, headers) is some(unread) {
@@ -60,7 +62,7 @@ type Candidates {
 }
 
 fn Candidates.add(edit self, message: [u8], headers: mime.Headers) {
-  if mail.may_hide_alert(mail.body(message, headers)) { @hiding.add(@alerts.size) }
+  if hiding.may_hide_alert(mail.body(message, headers)) { @hiding.add(@alerts.size) }
   @alerts.push(mail.read_alert(headers))
 }
 
@@ -71,12 +73,12 @@ fn Candidates.replace_last(edit self, message: [u8]) {
 }
 
 fn Candidates.into_contents(take self) -> Contents {
-  var alerts = take @alerts, hiding_places = List<Size>(), index = 0, position = 0
+  var alerts = take @alerts, hiding_places = List<HidingPlace>(), index = 0, position = 0
   alerts.retain(_ => {
     is_alert = not @rejected.has(index)
     if is_alert { position += 1 }
     if @hiding.has(index) or (not is_alert and @hiding_if_rejected.has(index)) {
-      hiding_places.push(position)
+      hiding_places.push(if position == 0 { :folder_data } else { :alert(position) })
     }
 
     index += 1

@@ -1,6 +1,7 @@
 // Writes archives for tests, and reads them back.
 import ./alert { Alert }
 import ./archive
+import ./hiding { HidingPlace }
 import ./mail
 
 pub const separator = "From alerts@example.com Tue Jan  5 03:12:21 2027\n"
@@ -58,7 +59,7 @@ pub fn subjects(file: Str) -> List<Text> {
   contents.alerts.map(alert => alert.subject)
 }
 
-pub fn hiding_places(file: Str) -> List<Size> { read_in_chunks(file, 1 << 20).hiding_places }
+pub fn hiding_places(file: Str) -> List<HidingPlace> { read_in_chunks(file, 1 << 20).hiding_places }
 
 pub fn alert_of(message: [u8]) -> Alert { mail.read_alert(mail.read_headers(message)) }
 

@@ -53,7 +53,8 @@ test "an alert's own separator and header get no warning" {
 }
 
 test "a body that begins at a stray line can hide an alert" {
-  expect hiding_places("{separator}Subject: a\ntext\nFrom root\nReceived: by mx\ntext\n") == [1]
+  expect hiding_places("{separator}Subject: a\ntext\nFrom root\nReceived: by mx\ntext\n")
+    == [:alert(1)]
 }
 
 test "a warning names the alert that a Content-Length gives the text to, and only once" {
@@ -61,7 +62,7 @@ test "a warning names the alert that a Content-Length gives the text to, and onl
     each("{separator}\n{hidden_alert}", "{separator}text\nReceived: by mx\n\n").repeat(each(1, 2))
   covered = stored("a", length_field(body.size), body)
   expect hiding_places(covered + stored("b") + covered + stored("c", body: hidden_alert))
-    == [1, 3, 4]
+    == [:alert(1), :alert(3), :alert(4)]
 }
 
 test "wherever a body is cut, the archive that's joined to it loses no alert without a word"

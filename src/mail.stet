@@ -56,34 +56,8 @@ pub fn body(message: [u8], headers: mime.Headers) -> [u8] {
   rest
 }
 
-// Whether a body has what could be a damaged separator, with a header under it.
-pub fn may_hide_alert(body: [u8]) -> Bool {
-  if not body.contains("From ") { return false }  // This only saves time.
-
-  var is_under_from = false
-  for line in body.split('\n') {
-    if is_blank(line) {
-      is_under_from = false
-    } else if is_under_from {
-      if begins_received(line) { return true }
-    } else {
-      is_under_from = line.contains("From ") and not line.starts_with(">")
-    }
-  }
-
-  false
-}
-
-pub fn has_received_before_blank(message: [u8]) -> Bool {
-  message[..header_size(message)].split('\n').any(line => begins_received(line))
-}
-
-fn begins_received(line: [u8]) -> Bool {
-  line.cut(':') is (name, some(_)) and name.trim_end().equals_no_case_ascii("received")
-}
-
 // `line` has no LF.
-fn is_blank(line: [u8]) -> Bool { line is [] | ['\r'] }
+pub fn is_blank(line: [u8]) -> Bool { line is [] | ['\r'] }
 
 pub fn read_alert(headers: mime.Headers) -> Alert {
   var route = List<Hop>(), unstamped = List<Unstamped>()

@@ -44,14 +44,11 @@ fn warn(message: Str) { io.print_error("pager-timeline: warning: {message}") }
 fn read_archive(path: Path?) -> List<Alert> {
   var input = io.reader_or_stdin(path)
   contents = archive.read(() => input.next())
-  for position in contents.hiding_places {
-    warn(
-      if position == 0 {
-        "the folder's own data may hide an alert"
-      } else {
-        "alert #{position} may hide another"
-      }
-    )
+  for place in contents.hiding_places {
+    match place {
+      :alert(position) => warn("alert #{position} may hide another")
+      :folder_data => warn("the folder's own data may hide an alert")
+    }
   }
 
   contents.alerts

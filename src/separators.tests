@@ -70,7 +70,7 @@ test "the separators of common mail programs begin an alert, even with no blank 
 test "a From line that begins no alert is a line of the body before it" {
   body = prose + each("text\nReceived: by mx\n", "\n{hidden_alert}")
   file = stored("a", body: prose) + stored("b", body: body) + stored("c")
-  expect subjects(file) == ["a", "b", "c"] and hiding_places(file) == [2]
+  expect subjects(file) == ["a", "b", "c"] and hiding_places(file) == [:alert(2)]
 }
 
 test "a header is read past a stray line if its body begins with a From line" {
