@@ -58,3 +58,14 @@ test "an archive that's cut in a field's second line doesn't give the time in it
   cut = "{separator}Subject: a\nDate: 5 Jan 2027 08:40:00 GMT\n +05"
   expect alerts_in(cut) == [Alert { subject: "a", date: none, route: [] }]
 }
+
+// On a terminal, another read would wait for the user to end the input again.
+test "the input isn't read again once it has ended" {
+  var unread: List<u8>? = "{separator}Subject: a\n{each("", "\nbody\n")}".into_bytes(), reads = 0
+  _ = read(() => {
+    reads += 1
+    unread.take()
+  })
+
+  expect reads == 2
+}

@@ -18,8 +18,10 @@ pub fn header_size(message: [u8]) -> Size {
 }
 
 pub fn read_headers(message: [u8]) -> mime.Headers {
+  size = header_size(message)
   var header = List<u8>(), field_start = 0
-  for line in message[..header_size(message)].split_inclusive('\n') {
+  header.reserve(size)
+  for line in message[..size].split_inclusive('\n') {
     if line is not [' ' | '\t', ..] { field_start = header.size }
 
     // A last line with no line ending may have been cut short, so its whole field is left out.
