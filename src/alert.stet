@@ -1,5 +1,7 @@
 // What the timeline needs to know about one message.
-import ./hops { Hop, Skew, Stamp, Tolerance }
+import ./hops { Hop, Tolerance }
+import ./skew { Skew }
+import ./stamps { Stamp }
 import ./window { Finding }
 
 pub data Alert {

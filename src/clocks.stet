@@ -1,5 +1,6 @@
 // Which clocks were wrong, when, and by how much.
-import ./hops { Skew, Stamp }
+import ./skew { Skew }
+import ./stamps { Stamp }
 
 // Times as the wrong clock read them. `from` is included, and `until` is excluded.
 pub data Period { from: Moment, until: Moment } where from < until

@@ -2,7 +2,8 @@
 import cli
 import time
 import ./clocks { Clocks, Correction, Period }
-import ./hops { Direction, Skew, Tolerance }
+import ./skew { Direction, Skew, SkewLength }
+import ./stamps
 
 pub table Problem | message: Str {
   not_utf8        | "it isn't UTF-8"
@@ -43,12 +44,12 @@ fn parse_line(line: Int, bytes: [u8]) -> Correction {
   Correction { line, host, skew, period: parse_period(words[3..]) }
 }
 
-data LengthOption { length: Tolerance }
+data LengthOption { length: SkewLength }
 
 LengthOption is cli.Cli
 
 // This is the parser that reads --tolerance. `time.parse_duration` would round what that refuses.
-fn parse_length(word: Str) -> Tolerance {
+fn parse_length(word: Str) -> SkewLength {
   option = cli.parse<LengthOption>("clocks", ["--length={word}"]) catch _ {
     fail Problem.bad_length
   }
@@ -57,7 +58,7 @@ fn parse_length(word: Str) -> Tolerance {
 }
 
 fn parse_period(words: [Str]) -> Period {
-  var from = hops.start_of_year_0, until = hops.start_of_year_10000, rest = words
+  var from = stamps.start_of_year_0, until = stamps.start_of_year_10000, rest = words
   if rest is ["from", date, clock, ..] {
     from = parse_time(date, clock)
     rest = rest[3..]

@@ -1,7 +1,9 @@
 // Turns what wrong clocks read into what they should have read.
 import ./alert { Alert, Unstamped }
 import ./clocks { Clocks }
-import ./hops { Hop, Skew, Stamp, Tolerance }
+import ./hops { Hop, Tolerance }
+import ./skew { Skew }
+import ./stamps { Stamp }
 import ./window
 
 // `as_read` hasn't been corrected yet.

@@ -1,4 +1,5 @@
-import ./hops { Hop, Stamp }
+import ./hops { Hop }
+import ./stamps { Stamp }
 
 pub const epoch = "Thu, 1 Jan 1970 00:00:00 +0000"
 pub const one_minute_in = "Thu, 1 Jan 1970 00:01:00 +0000"

@@ -1,25 +1,10 @@
 // An alert's relay hops, and the rule for which of them to trust.
-import time
-
-// Mail dates have four-digit years.
-pub const start_of_year_0 = Moment.from_ms(time.min_millis)
-pub const start_of_year_10000 = Moment.from_ms(time.max_millis + 1)
-pub type Stamp = Moment where start_of_year_0 <= it < start_of_year_10000
-
-// No two stamps are further apart than this, and a Moment has room for a stamp plus or minus it.
-const ten_thousand_years = 3_652_425 * 24h
+import ./skew { Skew }
+import ./stamps { Stamp }
 
 // How far a trusted clock may be from the true time.
 pub type Tolerance = Duration
-  where 0s <= it <= ten_thousand_years, "must be from 0s to 10,000 years"
-
-// How wrong a clock is known to have been.
-pub data Skew { direction: Direction, length: Tolerance }
-pub type Direction = fast | slow
-
-pub fn Skew.ahead_by(self) -> Duration {
-  if @direction is :fast { @length } else { -@length }
-}
+  where 0s <= it <= stamps.ten_thousand_years, "must be from 0s to 10,000 years"
 
 // A relay, and the time by its own clock when it received the alert. If there's a skew, the stamp
 // has been corrected for it.

@@ -1,8 +1,8 @@
 // Reads an alert from a message's header. Whatever the bytes are, they make an alert.
-import zone
 import extra/mime
 import ./alert { Alert, Unstamped }
-import ./hops { Hop, Stamp }
+import ./hops { Hop }
+import ./stamps { Stamp }
 
 // Returns the size of the header, with the blank line that ends it.
 pub fn header_size(message: [u8]) -> Size {
@@ -77,7 +77,7 @@ pub fn read_alert(headers: mime.Headers) -> Alert {
   Alert {
     subject: headers.get_text("subject") else "",
     sender: if fields.last() is some(first_hop) { read_sender(first_hop) } else { "" },
-    date: if headers.get("date") is some(value) { read_stamp(value) } else { none },
+    date: if headers.get("date") is some(value) { stamps.parse(value) } else { none },
     route,
     unstamped,
   }
@@ -88,7 +88,7 @@ pub fn read_alert(headers: mime.Headers) -> Alert {
 fn read_received(value: [u8]) -> (Text, Stamp?) {
   bare = blank_comments(value)
   semicolon = bare.find_last(';') else return (receiving_host(bare), none)
-  (receiving_host(bare[..semicolon]), read_stamp(value[semicolon + 1..]))
+  (receiving_host(bare[..semicolon]), stamps.parse(value[semicolon + 1..]))
 }
 
 // Returns the host that an alert came from, which may be empty, given its first hop's field.
@@ -158,12 +158,6 @@ fn says_with_local(words: [[u8]]) -> Bool {
 
 fn has_word(words: [[u8]], at: Int, expected: Str) -> Bool {
   words.get(at) is some(word) and word.equals_no_case_ascii(expected)
-}
-
-// A time with no known zone could be off by many hours, so it isn't guessed at.
-fn read_stamp(value: [u8]) -> Stamp? {
-  parsed = try zone.parse_email_date(value.utf8_lossy())
-  Stamp.of(try parsed.moment())
 }
 
 fn receiving_host(clauses: [u8]) -> Text {

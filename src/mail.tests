@@ -35,11 +35,6 @@ test "the first of two Date fields counts, even if it's the later one or can't b
   expect alert_of("Date: soon\nDate: {one_minute_in}\n").date is none
 }
 
-test "a stamp may be anywhere in the years 0 to 9999" {
-  expect read_stamp("1 Jan 0000 00:00:00 +0000") == stamp_at(-62_167_219_200)
-  expect read_stamp("31 Dec 9999 23:59:59 +0000") == stamp_at(253_402_300_799)
-}
-
 test "comments and odd names don't hide a relay or its stamp" {
   // The date's parser skips any word before a comma, so a weekday could hide a wrong cut.
   time = each(one_minute_in, "1 Jan 1970 00:01:00 +0000")

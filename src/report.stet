@@ -3,7 +3,9 @@ import printf
 import time
 import zone { OffsetSeconds, Zone }
 import ./alert { Alert }
-import ./hops { Skew, Stamp, Tolerance }
+import ./hops { Tolerance }
+import ./skew { Skew }
+import ./stamps { Stamp }
 import ./survey
 import ./timeline
 import ./window { Conflict, Window }
@@ -123,7 +125,7 @@ fn format_offset(offset: OffsetSeconds) -> Text {
 // A Zone's clocks stop changing after 9999, and a window can end much later. So a late moment is
 // moved back to the same place in an earlier calendar, where the zone's last rules give its offset.
 fn within_zone_rules(moment: Moment) -> Moment {
-  excess = moment - (hops.start_of_year_10000 - four_centuries)
+  excess = moment - (stamps.start_of_year_10000 - four_centuries)
   if excess <= 0s { return moment }
   moment - four_centuries * excess.micros().ceil_div(four_centuries.micros())
 }

@@ -1,5 +1,6 @@
 // Works out when an alert could have been sent, from its Date and its trusted hops.
-import ./hops { Hop, Stamp, Tolerance }
+import ./hops { Hop, Tolerance }
+import ./stamps { Stamp }
 
 // Both ends are included. An end is none if nothing limits the time on that side.
 pub type Window { pub readonly start: Moment?, pub readonly end: Moment? }
