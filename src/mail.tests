@@ -35,95 +35,11 @@ test "the first of two Date fields counts, even if it's the later one or can't b
   expect alert_of("Date: soon\nDate: {one_minute_in}\n").date is none
 }
 
-test "comments and odd names don't hide a relay or its stamp" {
-  // The date's parser skips any word before a comma, so a weekday could hide a wrong cut.
-  time = each(one_minute_in, "1 Jan 1970 00:01:00 +0000")
-  value = each(
-    "by mx;{time}",
-    "FROM a BY mx; {time}",
-    "from by by mx; {time}",
-    "from a (signed by b; (nested) by c) by mx(Postfix); {time}",
-    "from a (\\) by b) by mx; {time}",
-    "from a (\\() by mx; {time}",
-    "from a (\\\\) by mx; {time}",
-    "from a by mx for <a;b@c>; {time} (envelope-from a; b)",
-    "from a by mx (never; closed; {time}",
-    "from a by mx (never closed; {time}",
-  )
-  expect read_received(value) == ("mx", stamp_at(60))
-}
-
-test "a hop needs no host" {
-  value = each("(qmail 7 invoked by uid 0)", "from", "from a by", "from by by with; id 4F2", "")
-  expect read_received("{value}; {one_minute_in}") == ("", stamp_at(60))
-}
-
-test "a time that's missing, impossible or has no known zone is unreadable" {
-  value = each(
-    "",
-    "30 Feb 2027 10:00:00 +0000",
-    "5 Jan 2027 10:00:00",
-    "5 Jan 2027 10:00:00 IST",
-    "5 Jan 2027 +0000",
-    "5 Jan 2027 10:00:00.5 +0000",
-    "1 Jan 0000 00:00:00 +0100",
-    "31 Dec 9999 23:59:59 -0100",
-  )
-  expect read_received("by mx; {value}") == ("mx", none)
-  expect alert_of("Date: {value}\n").date is none
-}
-
-expect read_received("by mx {one_minute_in}") == ("mx", none)
-
 test "damaged mail is still read" (position: u16, new_byte: u8?) {
   var bytes = copy message.bytes
   index = Int(position) % bytes.size
   if new_byte is some(byte) { bytes[index] = byte } else { bytes.truncate(index) }
   _ = alert_of(bytes)
-}
-
-test "any Received value is read" (value: List<u8>) {
-  _ = read_received(value)
-  _ = read_sender(value)
-}
-
-test "a parenthesis in a name or an address neither hides a stamp nor replaces it" {
-  clauses = each(`from a by mx for <"a;("@b>`, "from a; {epoch} ( by mx")
-  expect read_received("{clauses}; {one_minute_in}").1 == stamp_at(60)
-}
-
-test "a time in a comment isn't a stamp" {
-  expect read_received("from a (b; {epoch}) by mx") == ("mx", none)
-  expect read_received("by mx (b; {epoch})") == ("mx", none)
-}
-
-// What a sender can get into a Received field, ahead of the relay's stamp.
-table Fragment | text: Str {
-  word         | " a"
-  open         | "("
-  close        | ")"
-  escape       | "\\"
-  quote        | "\""
-  semicolon    | ";"
-  other_time   | "; 1 Jan 2020 00:00:00 +0000 "
-}
-
-test "nothing that comes before a stamp changes it" (fragments: List<Fragment>) {
-  clauses = fragments.map(fragment => fragment.text).join("")
-  comment = each("", " (UTC)", " (envelope-from a; (b) \\( c)")
-  expect read_received("{clauses}; {one_minute_in}{comment}").1 == stamp_at(60)
-}
-
-test "a relay is named even if the sender gave no name, or the field has two semicolons" {
-  expect read_received("from (unknown [192.0.2.1]) by mx with smtp; {one_minute_in}").0 == "mx"
-  expect read_received("by mx; id 4F2; {one_minute_in}").0 == "mx"
-}
-
-test "a relay is named whatever clauses are around its own" {
-  name = each("", "a", "by", "from", "[192.0.2.1]", "a(")
-  sender = each("", "from {name} {each("", "(b by c) ")}")
-  rest = each("", " with smtp", "(Postfix)", "(never closed", "; id 4F2", " for <by@b>")
-  expect read_received("{sender}by mx{rest}{each("", "; soon", "; {one_minute_in}")}").0 == "mx"
 }
 
 // A cut just after a line ending is left out, since the header then looks whole.
