@@ -1,3 +1,5 @@
+import tzdata
+import zone { Zone }
 import ./hops { Hop }
 import ./stamps { Stamp }
 
@@ -10,3 +12,7 @@ pub fn stamp_at(second: Int) -> Stamp { Moment.from_seconds(second) }
 pub fn route_of(seconds: [Int]) -> List<Hop> {
   seconds.map(second => Hop { host: "relay", stamp: stamp_at(second) })
 }
+
+pub fn zone_named(name: Str) -> Zone { tzdata.load(name) else panic("no such zone") }
+
+pub const utc = zone_named("UTC")

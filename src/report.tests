@@ -1,11 +1,6 @@
-import tzdata
 import ./alert { Unstamped }
-import ./helpers { route_of, stamp_at }
+import ./helpers { route_of, stamp_at, utc }
 import ./hops { Hop }
-
-fn zone_named(name: Str) -> Zone { tzdata.load(name) else panic("no such zone") }
-
-const utc = zone_named("UTC")
 
 fn text_of(alerts: [Alert], tolerance: Tolerance) -> Text {
   var bytes = List<u8>()
@@ -60,68 +55,6 @@ test "a subject or a host can't add a line or an escape" (text: Text) {
 
 expect printable("a\tb\u{1b}c", "(blank)") == "a b\u{fffd}c"
 expect printable(" \t", "(blank)") == "(blank)"
-
-test "a stamp is printed as std prints it" (stamp: Stamp) {
-  expect format_time(stamp, utc).replace(" ", "T")[..19] == time.format(stamp)[..19]
-}
-
-test "a window's ends are never rounded or clamped" {
-  expect format_time(Moment.epoch() - 500ms, utc) == "1969-12-31 23:59:59.5"
-  expect format_time(Moment.epoch() + 1us, utc) == "1970-01-01 00:00:00.000001"
-  expect format_time(Moment.from_ms(time.max_millis) + 1ms, utc) == "10000-01-01 00:00:00"
-  expect format_time(Moment.from_ms(time.min_millis) - 1s, utc) == "-0001-12-31 23:59:59"
-}
-
-fn local(utc_time: Str, zone_name: Str, later_by: Duration = 0s) -> Text {
-  moment = time.parse("{utc_time}Z") else panic("not a time")
-  format_time(moment + later_by, zone_named(zone_name))
-}
-
-test "clocks go forward at the exact moment" {
-  expect local("2027-03-14T07:00:00", "America/New_York", -1us) == "2027-03-14 01:59:59.999999"
-  expect local("2027-03-14T07:00:00", "America/New_York") == "2027-03-14 03:00:00"
-  expect local("1969-04-27T07:00:00", "America/New_York", -1us) == "1969-04-27 01:59:59.999999"
-  expect local("2011-12-30T10:00:00", "Pacific/Apia", -1s) == "2011-12-29 23:59:59"
-  expect local("2011-12-30T10:00:00", "Pacific/Apia") == "2011-12-31 00:00:00"
-}
-
-test "just the times that clocks show twice have an offset" {
-  expect local("2026-11-01T05:00:00", "America/New_York", -1us) == "2026-11-01 00:59:59.999999"
-  expect local("2026-11-01T05:00:00", "America/New_York") == "2026-11-01 01:00:00 -04:00"
-  expect local("2026-11-01T06:00:00", "America/New_York", -1us)
-    == "2026-11-01 01:59:59.999999 -04:00"
-  expect local("2026-11-01T06:00:00", "America/New_York") == "2026-11-01 01:00:00 -05:00"
-  expect local("2026-11-01T07:00:00", "America/New_York", -1us)
-    == "2026-11-01 01:59:59.999999 -05:00"
-  expect local("2026-11-01T07:00:00", "America/New_York") == "2026-11-01 02:00:00"
-}
-
-test "a repeated time's offset may be zero, or have minutes or seconds" {
-  expect local("2026-10-25T01:00:00", "Europe/London") == "2026-10-25 01:00:00 +00:00"
-  expect local("2027-04-03T15:00:00", "Australia/Lord_Howe") == "2027-04-04 01:30:00 +10:30"
-  expect local("1883-11-18T17:00:00", "America/New_York", -1us)
-    == "1883-11-18 12:03:57.999999 -04:56:02"
-  expect local("1883-11-18T17:03:58", "America/New_York", -1us)
-    == "1883-11-18 12:03:57.999999 -05:00"
-}
-
-test "a local time may be outside the years 0 to 9999" {
-  expect local("0000-01-01T00:00:00", "America/New_York") == "-0001-12-31 19:03:58"
-  expect local("0000-01-01T00:00:00", "Asia/Tokyo", -87_658_200h) == "-10000-01-01 09:18:59"
-  expect local("9999-12-31T23:59:59", "Asia/Kolkata") == "10000-01-01 05:29:59"
-}
-
-test "summer time goes on after 9999" {
-  cycles = each(19..=44)
-  year = 2027 + 400 * cycles
-  later_by = 146_097 * 24h * cycles
-  expect local("2027-03-14T06:59:59", "America/New_York", later_by) == "{year}-03-14 01:59:59"
-  expect local("2027-03-14T07:00:00", "America/New_York", later_by) == "{year}-03-14 03:00:00"
-  expect local("2027-11-07T06:00:00", "America/New_York", later_by)
-    == "{year}-11-07 01:00:00 -05:00"
-  expect local("2027-01-01T00:00:00", "Australia/Sydney", later_by) == "{year}-01-01 11:00:00"
-  expect local("2027-07-01T00:00:00", "Australia/Sydney", later_by) == "{year}-07-01 10:00:00"
-}
 
 test "a hop can run backward by thousands of years" {
   alert = Alert { date: none, route: route_of([60_000_000 * 3600, 0]) }
