@@ -1,10 +1,12 @@
-// pager-timeline --tolerance DURATION [--clocks FILE] [--survey] [--zone NAME] [ARCHIVE]
+// The command: it reads the options and the files, and prints a report or says why it can't.
 must only panic explicitly
 
 import cli
 import io
 import system
 import tzdata
+import zone { Zone }
+import extra/mbox
 import ./alert { Alert }
 import ./archive
 import ./clocks { Clocks }
@@ -12,6 +14,8 @@ import ./clocks_file { BadLine }
 import ./correct
 import ./hops { Tolerance }
 import ./report
+
+const program: Literal = "pager-timeline"
 
 // Prints when each alert in an mbox archive could have been sent, in order.
 data Options {
@@ -26,6 +30,41 @@ Options is cli.Cli {
   archive as "ARCHIVE", tolerance as "-t --tolerance", zone as "--zone NAME"
 }
 
+type UnknownZone { name: Text }
+type LostOutput { cause: io.Error }
+
+fn main() -> u8 {
+  run() catch e {
+    return match e {
+      cli.Error(usage) => cli.report(usage)
+      UnknownZone(unknown) => refuse("--zone: no time zone is named \"{unknown.name}\"")
+      BadLine(bad) => refuse("line {bad.line} of the clocks file: {bad.problem.message}")
+      io.Error(reason) => refuse("{reason}")
+      mbox.FormatError(reason) => refuse("{reason}")
+      mbox.TooLargeError(reason) => refuse("{reason}")
+      LostOutput(lost) => stop(3, "the output is incomplete: {lost.cause}")
+    }
+  }
+
+  0
+}
+
+// The archive may be large, so it's read last, once nothing else can be refused.
+fn run() {
+  options = read_options()
+  zone = tzdata.load(options.zone) else fail UnknownZone { name: options.zone }
+  corrections = read_clocks(options.clocks?.path())
+  var alerts = read_archive(options.archive?.path())
+  if corrections is some(known) { apply_corrections(edit alerts, known) }
+  print_report(alerts, options, zone)
+}
+
+fn read_options() -> Options {
+  options = cli.read<Options>(program)
+  if is_clocks_repeated() { fail cli.invalid(program, "--clocks can only be given once") }
+  options
+}
+
 // cli keeps a repeated option's last value. The report shows its tolerance and zone, but nothing
 // would show a dropped file. A List field would have --help say that the option can be repeated.
 fn is_clocks_repeated() -> Bool {
@@ -34,12 +73,8 @@ fn is_clocks_repeated() -> Bool {
   args[..options_end].count(arg => arg == "--clocks" or arg.starts_with("--clocks=")) > 1
 }
 
-fn read_clocks(path: Path?) -> Clocks {
-  file = path else return Clocks.new()
-  clocks_file.parse(io.reader(file).read_all())
-}
-
-fn warn(message: Str) { io.print_error("pager-timeline: warning: {message}") }
+// With no file this is none, and not an empty set, which would cost a pass over every reading.
+fn read_clocks(path: Path?) -> Clocks? { clocks_file.parse(io.reader(try path).read_all()) }
 
 fn read_archive(path: Path?) -> List<Alert> {
   var input = io.reader_or_stdin(path)
@@ -62,41 +97,22 @@ fn apply_corrections(edit alerts: List<Alert>, known: Clocks) {
   for edit alert in alerts { alert = correct.corrected(alert, known) }
 }
 
-fn main() -> u8 {
-  options = cli.read<Options>("pager-timeline") catch e { return cli.report(e) }
-  if is_clocks_repeated() {
-    return cli.report(cli.invalid("pager-timeline", "--clocks can only be given once"))
-  }
-
-  zone = tzdata.load(options.zone) else {
-    message = "--zone: no time zone is named \"{options.zone}\""
-    return io.report(2, "pager-timeline: {system.unquoted_line(message)}")
-  }
-
-  known = read_clocks(options.clocks?.path()) catch e {
-    message = match e {
-      BadLine(bad) => "line {bad.line} of the clocks file: {bad.problem.message}"
-      io.Error(reason) => "{reason}"
-    }
-
-    return io.report(2, "pager-timeline: {system.unquoted_line(message)}")
-  }
-
-  var alerts = read_archive(options.archive?.path()) catch e {
-    return io.report(2, "pager-timeline: {system.unquoted_line("{e}")}")
-  }
-
-  if options.clocks is not none { apply_corrections(edit alerts, known) }
-
+fn print_report(alerts: [Alert], options: Options, zone: Zone) {
   io.with_stdout(add => {
     if options.survey {
       report.write_survey(alerts, options.tolerance, add)
     } else {
       report.write(alerts, options.tolerance, zone, add)
     }
-  }) catch e {
-    return io.report(3, "pager-timeline: the output is incomplete: {e}")
+  }) catch cause {
+    fail LostOutput { cause }
   }
+}
 
-  0
+fn warn(message: Str) { io.print_error("{program}: warning: {message}") }
+
+fn refuse(message: Str) -> u8 { stop(2, message) }
+
+fn stop(exit_code: u8, message: Str) -> u8 {
+  io.report(exit_code, system.unquoted_line("{program}: {message}"))
 }
