@@ -1,4 +1,4 @@
-// Compares all that the command prints with a slow model that's written from the spec and NOTES.md.
+// Compares all that the command prints with a slow model that's written from the documented rules.
 // The model uses none of the program's code. It finds a window by trying every second.
 import server/scenarios { CommandResult, run_command }
 import ./archive_helpers { archive_of }
