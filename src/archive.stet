@@ -17,8 +17,8 @@ pub fn read<E>(next_chunk: fn() -> List<u8>? fails E) -> Contents {
   // pieces after it, since their positions depend on it.
   var waiting = Deque<Summary>()
   while pieces.next(() => next_chunk()) is some(piece) {
+    waiting.push_back(summarize(piece, could_be_covered: not coverage.is_settled()))
     coverage.add(piece.end, piece.stated_end)
-    waiting.push_back(summarize(piece))
     if waiting[0] is not :undecided(_) or coverage.is_settled() {
       contents.add_all(edit waiting, coverage)
     }
@@ -37,17 +37,18 @@ type Summary =
 // An alert, or else more of a body if a Content-Length turns out to cover `start`.
 type Undecided { start: Size, alert: Alert, may_hide_as_alert: Bool, may_hide_as_text: Bool }
 
-fn summarize(piece: Piece) -> Summary {
+fn summarize(piece: Piece, could_be_covered: Bool) -> Summary {
   match piece.role {
-    :alert => :alert(mail.read_alert(piece.headers), may_hide_in_body(piece))
-    :folder_data => :other(may_hide_in_body(piece))
-    :body_text => :other(may_hide_as_text(piece))
-    :alert_unless_covered => :undecided(Undecided {
+    :alert_unless_covered if could_be_covered => :undecided(Undecided {
       start: piece.start,
       alert: mail.read_alert(piece.headers),
       may_hide_as_alert: may_hide_in_body(piece),
       may_hide_as_text: may_hide_as_text(piece),
     })
+    :alert | :alert_unless_covered =>
+      :alert(mail.read_alert(piece.headers), may_hide_in_body(piece))
+    :folder_data => :other(may_hide_in_body(piece))
+    :body_text => :other(may_hide_as_text(piece))
   }
 }
 

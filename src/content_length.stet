@@ -43,7 +43,7 @@ fn Coverage.confirm(edit self, span: Span) {
   @confirmed.push(span)
 }
 
-// Whether no later message can change what's covered among those that have been added.
+// Whether no length is waiting to be confirmed, so that none of them can cover anything more.
 pub fn Coverage.is_settled(self) -> Bool { @unconfirmed.is_empty() }
 
 pub fn Coverage.covers(self, offset: Size) -> Bool {

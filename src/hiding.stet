@@ -8,11 +8,10 @@ pub type HidingPlace = alert(position: Size) | folder_data
 // Received field below it before any blank line. The mbox library takes a From line off the text
 // that follows it, so `follows_from_line` says that one belongs just above `text`.
 pub fn may_hide_alert(text: [u8], follows_from_line: Bool = false) -> Bool {
-  has_from = text.contains("From ")
-  var is_under_from = follows_from_line
-  for line in text.split('\n') {
-    if not is_under_from and not has_from { break }  // This only saves time.
-
+  has_from = text.contains("From ")  // This only saves time.
+  var is_under_from = follows_from_line, rest: [u8]? = text
+  while (is_under_from or has_from) and rest?.cut('\n') is some((line, below)) {
+    rest = below
     if mail.is_blank(line) {
       is_under_from = false
     } else if is_under_from {

@@ -52,6 +52,9 @@ pub fn has_alert_field(headers: mime.Headers) -> Bool {
 
 // Returns what follows the lines that `read_headers` read. A stray line can end those early.
 pub fn body(message: [u8], headers: mime.Headers) -> [u8] {
+  if message.strip_prefix(headers.raw) is some(rest) { return rest }
+
+  // A quoted separator was rewritten, so the header's size has changed but not its number of lines.
   var rest = message
   for _ in 0..headers.raw.count(byte => byte == '\n') {
     rest = rest.cut('\n').1 else panic("a header's lines are its message's first lines")
